@@ -1,4 +1,4 @@
-fn at(name: Str) -> Cell { grid.from_name(name) else panic("not a cell") }
+import ./samples { at }
 
 test "the first slide may push any tile in line with the gap" {
   expect Tray.new().slides().map(grid.name).join(" ") == "c1 c2 a3 b3 d3 e3 c4 c5"

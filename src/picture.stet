@@ -1,0 +1,72 @@
+// The pictures that players try to make: three tiles around a corner, any way up.
+import ./grid { Cell, cell_at, side }
+import ./tray { Pattern, Tray }
+
+// Three of the four tiles of a small square, in clockwise order. Turning a picture keeps that
+// order, and mirroring it doesn't.
+pub data Picture { first: Pattern, corner: Pattern, last: Pattern }
+
+// The cells of three tiles that are meant for a picture, which needn't be together yet.
+pub data Group { first: Cell, corner: Cell, last: Cell }
+
+pub const all_pictures = list_pictures()
+
+// Every group whose cells are arranged as a picture's are.
+pub const placements = list_placements()
+
+fn list_pictures() -> List<Picture> {
+  var pictures = List<Picture>()
+  for first in Pattern.all {
+    for corner in Pattern.all {
+      for last in Pattern.all { pictures.push(Picture { first, corner, last }) }
+    }
+  }
+
+  pictures
+}
+
+fn list_placements() -> List<Group> {
+  var groups = List<Group>()
+  for row in 0..side - 1 {
+    for column in 0..side - 1 {
+      square = [
+        cell_at(row, column),
+        cell_at(row, column + 1),
+        cell_at(row + 1, column + 1),
+        cell_at(row + 1, column),
+      ]
+      for at in 0..4 {
+        groups.push(Group {
+          first: square[at],
+          corner: square[(at + 1) % 4],
+          last: square[(at + 2) % 4],
+        })
+      }
+    }
+  }
+
+  groups
+}
+
+fn Picture.is_at(self, tray: Tray, group: Group) -> Bool {
+  tray.cells[group.first] == @first
+    and tray.cells[group.corner] == @corner
+    and tray.cells[group.last] == @last
+}
+
+pub fn Picture.is_in(self, tray: Tray) -> Bool { placements.any(group => @is_at(tray, group)) }
+
+// The cells that show this picture, wherever it appears.
+pub fn Picture.cells_in(self, tray: Tray) -> List<Cell> {
+  var cells = List<Cell>()
+  for group in placements {
+    if @is_at(tray, group) { cells.extend([group.first, group.corner, group.last]) }
+  }
+
+  cells
+}
+
+pub proof fn every_tray_has_the_tiles(tray: Tray, picture: Picture, pattern: Pattern) {
+  claim [picture.first, picture.corner, picture.last].count(tile => tile == pattern)
+    <= tray.cells.count(tile => tile == pattern)
+}

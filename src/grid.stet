@@ -44,6 +44,18 @@ pub fn carried(cell: Cell, pushed: Cell, gap: Cell) -> Cell {
   if is_between and direction(cell, gap) == way { cell + way.step } else { cell }
 }
 
+// Where a cell goes when the whole tray is turned so that `way` points up.
+pub fn turned(cell: Cell, way: Direction) -> Cell {
+  row = row_of(cell)
+  column = column_of(cell)
+  match way {
+    :up => cell
+    :left => cell_at(column, side - 1 - row)
+    :down => cell_at(side - 1 - row, side - 1 - column)
+    :right => cell_at(side - 1 - column, row)
+  }
+}
+
 pub fn column_name(column: Line) -> Char { Char(u8('a') + u8(column)) }
 
 // A name such as "c2", which is the third column of the second row.

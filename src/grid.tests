@@ -23,3 +23,9 @@ test "a slide carries just the tiles from the pushed one to the gap" {
   expect [5, 6, 7, 9].map(cell => carried(cell, 6, 8)) == [5, 7, 8, 9]
   expect [7, 8, 12, 17].map(cell => carried(cell, 12, 2)) == [2, 8, 7, 17]
 }
+
+test "turning the tray makes a slide point up" (from: Cell, to: Cell) {
+  if direction(from, to) is some(way) {
+    expect direction(turned(from, way), turned(to, way)) == :up
+  }
+}

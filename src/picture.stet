@@ -9,6 +9,12 @@ pub data Picture { first: Pattern, corner: Pattern, last: Pattern }
 // The cells of three tiles that are meant for a picture, which needn't be together yet.
 pub data Group { first: Cell, corner: Cell, last: Cell }
 
+pub fn Group.cells(self) -> [Cell; 3] { [@first, @corner, @last] }
+
+pub fn Group.map(self, move: fn(Cell) -> Cell) -> Group {
+  Group { first: move(@first), corner: move(@corner), last: move(@last) }
+}
+
 pub const all_pictures = list_pictures()
 
 // Every group whose cells are arranged as a picture's are.
@@ -60,7 +66,7 @@ pub fn Picture.is_in(self, tray: Tray) -> Bool { placements.any(group => @is_at(
 pub fn Picture.cells_in(self, tray: Tray) -> List<Cell> {
   var cells = List<Cell>()
   for group in placements {
-    if @is_at(tray, group) { cells.extend([group.first, group.corner, group.last]) }
+    if @is_at(tray, group) { cells.extend(group.cells()) }
   }
 
   cells

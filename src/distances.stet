@@ -1,0 +1,120 @@
+// How many slides it takes to make a picture, if nobody interferes.
+//
+// That depends only on the gap, the last slide and the cells of the three tiles that are used, so
+// one table serves every picture. Pictures count any way up, so the table only holds trays whose
+// last slide went up, and the others are turned to match.
+import ./grid { Cell, Direction, cell_count }
+import ./picture { Group, Picture, placements }
+import ./tray { Pattern, Tray, tiles_per_pattern }
+
+const table_size = cell_count * cell_count * cell_count * cell_count
+
+// This is larger than any real distance. It stays in the entries where two things share a cell.
+const unreached: u8 = 255
+
+pub type Distances { slides: List<u8> } where slides.size == table_size
+
+data Position { gap: Cell, group: Group }
+
+fn Position.index(self) -> Int {
+  ((@gap * cell_count + @group.first) * cell_count + @group.corner) * cell_count + @group.last
+}
+
+fn Position.turned(self, way: Direction) -> Position {
+  Position { gap: grid.turned(@gap, way), group: @group.map(cell => grid.turned(cell, way)) }
+}
+
+fn Position.after(self, pushed: Cell) -> Position {
+  Position { gap: pushed, group: @group.map(cell => grid.carried(cell, pushed, @gap)) }
+}
+
+fn finished_positions() -> List<Position> {
+  var positions = List<Position>()
+  for group in placements {
+    for gap in 0..cell_count {
+      if not group.cells().has(gap) { positions.push(Position { gap, group }) }
+    }
+  }
+
+  positions
+}
+
+// Searches breadth first, backward from the finished pictures.
+pub fn Distances.new() -> Distances {
+  var slides = List.filled(table_size, unreached), queue = Deque<Position>()
+  for position in finished_positions() {
+    slides[position.index()] = 0
+    queue.push_back(position)
+  }
+
+  while queue.pop_front() is some(position) {
+    distance = slides[position.index()] + 1
+
+    // The tiles went up, so the gap came from above.
+    for row in 0..grid.row_of(position.gap) {
+      undone = position.after(grid.cell_at(row, grid.column_of(position.gap)))
+      for earlier_slide in Direction.all {
+        if earlier_slide.is_opposite(:up) { continue }
+        earlier = undone.turned(earlier_slide)
+        if slides[earlier.index()] == unreached {
+          slides[earlier.index()] = distance
+          queue.push_back(earlier)
+        }
+      }
+    }
+  }
+
+  Distances { slides }
+}
+
+// The fewest legal slides after which the tray shows the picture.
+pub fn Distances.to(self, picture: Picture, tray: Tray) -> Int {
+  match tray.last_slide {
+    some(way) => @nearest_group(picture, tray, way)
+    // Any first slide is legal after one of these two.
+    none => min(@nearest_group(picture, tray, :up), @nearest_group(picture, tray, :down))
+  }
+}
+
+fn Distances.nearest_group(self, picture: Picture, tray: Tray, last_slide: Direction) -> u8 {
+  gap = grid.turned(tray.gap, last_slide)
+  corners = turned_cells(tray, picture.corner, last_slide)
+  lasts = turned_cells(tray, picture.last, last_slide)
+  var nearest = unreached
+  for first in turned_cells(tray, picture.first, last_slide) {
+    for corner in corners {
+      for last in lasts {
+        position = Position { gap, group: Group { first, corner, last } }
+        nearest = min(nearest, @slides[position.index()])
+      }
+    }
+  }
+
+  nearest
+}
+
+fn turned_cells(tray: Tray, pattern: Pattern, way: Direction) -> [Cell; tiles_per_pattern] {
+  var cells: [Cell; tiles_per_pattern] = [0; tiles_per_pattern], found = 0
+  for cell in 0..cell_count {
+    if tray.cells[cell] == pattern {
+      cells[found] = grid.turned(cell, way)
+      found += 1
+    }
+  }
+
+  cells
+}
+
+// One of the shortest ways to make the picture.
+pub fn Distances.route(self, picture: Picture, start: Tray) -> List<Cell> {
+  var route = List<Cell>(), tray = start
+  for remaining in reverse 0..@to(picture, start) {
+    slides = tray.slides()
+    slide = slides.first_where(slide => @to(picture, tray.after(slide)) == remaining)
+      else panic("some slide leads closer to the picture")
+    route.push(slide)
+    tray = tray.after(slide)
+  }
+
+  route
+}

@@ -1,0 +1,104 @@
+// The duel: whose turn it is, who scores, and which pictures come next.
+import random
+import ./distances { Distances }
+import ./grid { Cell }
+import ./picture { Picture, all_pictures }
+import ./tray { Tray }
+
+pub const pictures_to_win = 3
+
+// Careful players could spoil each other's pictures forever. This is even, so that turns are equal.
+pub const slides_per_game = 60
+
+// How many slides away a new picture should be.
+const deal_distance = 3
+
+pub type Player = human | computer
+pub type Outcome = won(Player) | drawn
+pub data Hand { picture: Picture, score: Size = 0 }
+
+pub fn Player.rival(self) -> Player {
+  if self == :human { :computer } else { :human }
+}
+
+pub type Game {
+  pub readonly tray: Tray,
+  pub readonly human: Hand,
+  pub readonly computer: Hand,
+  pub readonly to_move: Player,
+  pub readonly slides_left: Size,
+  rng: random.Rng,
+}
+  claim @human.picture != @computer.picture
+  claim not @human.picture.is_in(@tray) and not @computer.picture.is_in(@tray)
+
+pub fn Game.new(take rng: random.Rng, first: Player, distances: Distances) -> Game {
+  tray = fair_tray(distances, edit rng)
+  human = Hand { picture: deal(tray, none, distances, edit rng) }
+  computer = Hand { picture: deal(tray, human.picture, distances, edit rng) }
+  Game { tray, human, computer, to_move: first, slides_left: slides_per_game, rng }
+}
+
+// Shuffles until both players can start equally far from their pictures.
+fn fair_tray(distances: Distances, edit rng: random.Rng) -> Tray {
+  loop {
+    tray = Tray.shuffled(edit rng)
+    if all_pictures.count(picture => distances.to(picture, tray) == deal_distance) >= 2 {
+      return tray
+    }
+  }
+}
+
+pub fn Game.hand(self, player: Player) -> Hand {
+  if player == :human { @human } else { @computer }
+}
+
+// Returns none while the game is still going.
+pub fn Game.outcome(self) -> Outcome? {
+  if @slides_left > 0 and max(@human.score, @computer.score) < pictures_to_win { return none }
+  if @human.score == @computer.score { return :drawn }
+  :won(if @human.score > @computer.score { :human } else { :computer })
+}
+
+pub fn Game.play(edit self, pushed: Cell, distances: Distances) {
+  proved require @tray.allows(pushed) and @outcome() is none
+  claim @tray == (old @tray).after(pushed)
+  claim @to_move != old @to_move and @slides_left == old @slides_left - 1
+  claim is_settled(old @human, @human, @tray) and is_settled(old @computer, @computer, @tray)
+
+  @tray = @tray.after(pushed)
+  @human.settle(@tray, @computer.picture, distances, edit @rng)
+  @computer.settle(@tray, @human.picture, distances, edit @rng)
+  @to_move = @to_move.rival()
+  @slides_left -= 1
+}
+
+// A picture that has appeared scores one point and is replaced. Any other is kept.
+spec fn is_settled(before: Hand, now: Hand, tray: Tray) -> Bool {
+  if before.picture.is_in(tray) {
+    now.score == before.score + 1 and now.picture != before.picture
+  } else {
+    now == before
+  }
+}
+
+fn Hand.settle(edit self, tray: Tray, taken: Picture, distances: Distances, edit rng: random.Rng) {
+  if @picture.is_in(tray) {
+    @score += 1
+    @picture = deal(tray, taken, distances, edit rng)
+  }
+}
+
+// Picks at random among the free pictures whose distance is fairest.
+fn deal(tray: Tray, taken: Picture?, distances: Distances, edit rng: random.Rng) -> Picture {
+  claim result != taken and not result.is_in(tray)
+
+  var deck = copy all_pictures
+  rng.shuffle(edit deck)
+  free = deck.filter(picture => picture != taken and not picture.is_in(tray))
+  free.min_by(picture => unfairness(distances.to(picture, tray)))
+    else panic("the gap breaks at least 3 of the 64 placements, so 3 of the 64 pictures are absent")
+}
+
+// A picture that's one slide away could be a free point, so it's the last resort.
+fn unfairness(distance: Int) -> (Bool, Int) { (distance == 1, (distance - deal_distance).abs()) }

@@ -1,0 +1,41 @@
+test "both players start equally far from their pictures" {
+  distances = Distances.new()
+  for seed in 0..500 {
+    game = Game.new(random.new(seed), :human, distances)
+    expect distances.to(game.human.picture, game.tray) == 3
+    expect distances.to(game.computer.picture, game.tray) == 3
+  }
+}
+
+test "a picture scores for its owner, whoever slides, and is replaced" {
+  distances = Distances.new()
+  for first in Player.all {
+    var game = Game.new(random.new(1), first, distances)
+    picture = game.human.picture
+    for slide in distances.route(picture, game.tray) {
+      expect game.human == Hand { picture, score: 0 }
+      game.play(slide, distances)
+    }
+
+    expect game.human.score == 1 and game.human.picture != picture
+    expect game.to_move == first.rival() and game.slides_left == 57
+  }
+}
+
+fn outcome_of(human: Size, computer: Size, slides_left: Size) -> Outcome? {
+  var game = Game.new(random.new(1), :human, Distances.new())
+  game.human.score = human
+  game.computer.score = computer
+  game.slides_left = slides_left
+  game.outcome()
+}
+
+test outcome_of {
+  2, 2, 1  => none
+  3, 2, 10 => :won(:human)
+  0, 3, 10 => :won(:computer)
+  3, 3, 10 => :drawn
+  1, 0, 0  => :won(:human)
+  1, 2, 0  => :won(:computer)
+  0, 0, 0  => :drawn
+}

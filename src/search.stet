@@ -14,6 +14,10 @@ const beyond_any_value = 1000
 pub data Turn { tray: Tray, own: Picture, rival: Picture }
 
 pub fn Turn.new(game: Game) -> Turn {
+  claim if game.to_move == :computer {
+    result == Turn { tray: game.tray, own: game.computer.picture, rival: game.human.picture }
+  }
+
   own = game.hand(game.to_move).picture
   rival = game.hand(game.to_move.rival()).picture
   Turn { tray: game.tray, own, rival }

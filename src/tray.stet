@@ -82,6 +82,8 @@ pub fn Tray.after(self, pushed: Cell) -> Tray {
       cell == @gap or cells[grid.carried(cell, gap, @gap)] == @cells[cell]
     }
 
+    decreases (gap - pushed).abs()
+
     cells.swap(gap, gap - way.step)
     gap -= way.step
   }

@@ -1,0 +1,107 @@
+// Chooses a slide. What happens right away is settled first, and the search only decides among the
+// slides that do equally well there, so no level can overlook a picture that's one slide away.
+import random
+import ./distances { Distances }
+import ./game { Game }
+import ./grid { Cell }
+import ./picture { Picture }
+import ./search { Turn }
+import ./tray { Tray }
+
+// `depth` is how many slides it searches. With none, it has no plan beyond the next slide.
+pub table Level | depth: Int {
+  easy          | 0
+  normal        | 2
+  hard          | 8
+}
+
+pub table Effect | rank: Int {
+  finishes_own   | 4
+  finishes_both  | 3
+  safe           | 2
+  opens_rival    | 1
+  finishes_rival | 0
+}
+
+pub fn is_one_slide_away(picture: Picture, tray: Tray) -> Bool {
+  claim result == any slide: Cell { tray.allows(slide) and picture.is_in(tray.after(slide)) }
+
+  tray.slides().any(slide => picture.is_in(tray.after(slide)))
+}
+
+pub fn effect(turn: Turn, pushed: Cell) -> Effect {
+  proved require turn.tray.allows(pushed)
+  claim (result is :finishes_own | :finishes_both) == scores(turn, pushed)
+  claim if not scores(turn, pushed) { (result == :safe) == holds_off_rival(turn, pushed) }
+
+  tray = turn.tray.after(pushed)
+  match (turn.own.is_in(tray), turn.rival.is_in(tray)) {
+    (true, false) => :finishes_own
+    (true, true) => :finishes_both
+    (false, true) => :finishes_rival
+    (false, false) => if is_one_slide_away(turn.rival, tray) { :opens_rival } else { :safe }
+  }
+}
+
+spec fn scores(turn: Turn, slide: Cell) -> Bool {
+  turn.tray.allows(slide) and turn.own.is_in(turn.tray.after(slide))
+}
+
+spec fn holds_off_rival(turn: Turn, slide: Cell) -> Bool {
+  turn.tray.allows(slide)
+    and not turn.rival.is_in(turn.tray.after(slide))
+    and not is_one_slide_away(turn.rival, turn.tray.after(slide))
+}
+
+// The legal slides that have the best effect.
+fn soundest_slides(turn: Turn) -> List<Cell> {
+  claim result.size > 0
+  claim every slide in result { turn.tray.allows(slide) }
+  claim every slide in result {
+    every other: Cell {
+      if turn.tray.allows(other) { effect(turn, other).rank <= effect(turn, slide).rank }
+    }
+  }
+
+  slides = turn.tray.slides()
+  var soundest = List<Cell>(), best_rank = Effect.finishes_rival.rank
+  for at, slide in slides {
+    invariant every kept in soundest {
+      turn.tray.allows(kept) and effect(turn, kept).rank == best_rank
+    }
+
+    invariant every seen in slides[..at] { effect(turn, seen).rank <= best_rank }
+
+    rank = effect(turn, slide).rank
+    if rank > best_rank {
+      best_rank = rank
+      soundest.clear()
+    }
+
+    if rank == best_rank { soundest.push(slide) }
+  }
+
+  soundest
+}
+
+// Ties are broken at random, so that play doesn't go in circles.
+pub fn choose(game: Game, level: Level, distances: Distances, edit rng: random.Rng) -> Cell {
+  claim game.tray.allows(result)
+  claim every slide: Cell {
+    if scores(Turn.new(game), slide) { scores(Turn.new(game), result) }
+  }
+
+  claim every slide: Cell {
+    if holds_off_rival(Turn.new(game), slide) {
+      scores(Turn.new(game), result) or holds_off_rival(Turn.new(game), result)
+    }
+  }
+
+  turn = Turn.new(game)
+  var slides = soundest_slides(turn)
+  rng.shuffle(edit slides)
+  depth = min(level.depth, game.slides_left)
+  if depth == 0 { return slides[0] }
+  slides.max_by(slide => search.value(turn, slide, depth, distances))
+    else panic("there's always a slide")
+}

@@ -10,8 +10,8 @@ pub const pictures_to_win = 3
 // Careful players could spoil each other's pictures forever. This is even, so that turns are equal.
 pub const slides_per_game = 60
 
-// How many slides away a new picture should be.
-const deal_distance = 3
+// How many slides away a new picture should be. At 3, games drag.
+const deal_distance = 2
 
 pub type Player = human | computer
 pub type Outcome = won(Player) | drawn

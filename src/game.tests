@@ -2,8 +2,8 @@ test "both players start equally far from their pictures" {
   distances = Distances.new()
   for seed in 0..500 {
     game = Game.new(random.new(seed), :human, distances)
-    expect distances.to(game.human.picture, game.tray) == 3
-    expect distances.to(game.computer.picture, game.tray) == 3
+    expect distances.to(game.human.picture, game.tray) == 2
+    expect distances.to(game.computer.picture, game.tray) == 2
   }
 }
 
@@ -14,11 +14,13 @@ test "a picture scores for its owner, whoever slides, and is replaced" {
     picture = game.human.picture
     for slide in distances.route(picture, game.tray) {
       expect game.human == Hand { picture, score: 0 }
+      mover = game.to_move
       game.play(slide, distances)
+      expect game.to_move != mover
     }
 
     expect game.human.score == 1 and game.human.picture != picture
-    expect game.to_move == first.rival() and game.slides_left == 57
+    expect game.to_move == first and game.slides_left == 58
   }
 }
 

@@ -1,5 +1,5 @@
 // Draws the tray and the pictures as lines of text.
-import ./game { Game, Hand, pictures_to_win }
+import ./game { Game, Player, pictures_to_win }
 import ./grid { Cell, Line, side }
 import ./picture { Picture }
 import ./tray { Pattern, Tray }
@@ -66,7 +66,14 @@ fn draw_picture(picture: Picture, style: Style) -> List<Text> {
   [top, bottom]
 }
 
-fn draw_hand(owner: Str, hand: Hand, style: Style) -> List<Text> {
+pub table possessive(player: Player) -> Str {
+  :human    => "Your"
+  :computer => "The computer's"
+}
+
+fn draw_hand(game: Game, player: Player, style: Style) -> List<Text> {
+  hand = game.hand(player)
+  owner = possessive(player)
   var lines: List<Text> = ["{owner} picture, any way up ({hand.score} of {pictures_to_win} made)"]
   lines.append(draw_picture(hand.picture, style))
   lines
@@ -74,9 +81,9 @@ fn draw_hand(owner: Str, hand: Hand, style: Style) -> List<Text> {
 
 // Draws the tray, with both pictures to its right.
 pub fn draw_game(game: Game, style: Style) -> List<Text> {
-  var panel = draw_hand("Your", game.human, style)
+  var panel = draw_hand(game, :human, style)
   panel.push("")
-  panel.append(draw_hand("The computer's", game.computer, style))
+  panel.append(draw_hand(game, :computer, style))
 
   var lines = draw_tray(game.tray, [], style)
   for at, text in panel { lines[at + 1] = "{lines[at + 1]}     {text}".trim_end() }

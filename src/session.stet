@@ -1,0 +1,141 @@
+// The conversation with the player: a line goes in, and the lines of the reply come out.
+import random
+import ./computer { Level }
+import ./distances { Distances }
+import ./game { Game, Outcome, Player, pictures_to_win, slides_per_game }
+import ./grid { Cell }
+import ./tray { Refusal }
+import ./view { Style }
+
+pub type Session {
+  game: Game,
+  level: Level,
+  style: Style,
+  distances: Distances,
+  computer_rng: random.Rng,
+  has_quit: Bool = false,
+  output: List<Text> = [],
+}
+
+pub fn Session.new(seed: u64, level: Level, first: Player, style: Style) -> Session {
+  distances = Distances.new()
+  game = Game.new(random.stream(seed, 0), first, distances)
+  var session = Session { game, level, style, distances, computer_rng: random.stream(seed, 1) }
+  session.say("Two Pictures, One Gap (level {level.name}, seed {seed})")
+  session.say_help()
+  session.advance()
+  session
+}
+
+pub fn Session.is_over(self) -> Bool { @has_quit or @game.outcome() is not none }
+
+// Returns the lines that haven't been printed yet.
+pub fn Session.take_output(edit self) -> List<Text> { replace(edit @output, []) }
+
+pub fn Session.respond(edit self, line: Str) {
+  require not @is_over()
+
+  command = line.trim().lower_ascii()
+  match command {
+    "quit" | "q" => @has_quit = true
+    "help" | "?" => @say_help()
+    "show" | "" => @say_position()
+    else => return @try_slide(command)
+  }
+
+  if @has_quit { @say("You left the game. The score is {@score()}.") } else { @prompt() }
+}
+
+fn Session.try_slide(edit self, command: Str) {
+  proved require @game.outcome() is none
+
+  pushed = grid.from_name(command) else {
+    @say("That isn't a tile or a command. Name a tile, as in c2, or type help.")
+    return @prompt()
+  }
+
+  if @game.tray.refusal(pushed) is some(refusal) {
+    @say("You can't push {command}: {reason(refusal)}.")
+    return @prompt()
+  }
+
+  @slide(pushed)
+  @advance()
+}
+
+// Lets the computer move if it's its turn, and then asks for a slide or ends the game.
+fn Session.advance(edit self) {
+  if @game.outcome() is none and @game.to_move == :computer {
+    pushed = computer.choose(@game, @level, @distances, edit @computer_rng)
+    @slide(pushed)
+  }
+
+  if @game.outcome() is some(outcome) {
+    if @game.slides_left == 0 { @say("That was the last slide.") }
+    @say("{verdict(outcome)} The score is {@score()}.")
+  } else {
+    @say_position()
+    @prompt()
+  }
+}
+
+// Makes the slide for whoever is to move, and tells what came of it.
+fn Session.slide(edit self, pushed: Cell) {
+  proved require @game.tray.allows(pushed) and @game.outcome() is none
+
+  before = @game
+  @game.play(pushed, @distances)
+  way = @game.tray.last_slide else panic("a slide was just made")
+  who = if before.to_move == :human { "You push" } else { "The computer pushes" }
+  @say("{who} {grid.name(pushed)} {way.name}.")
+
+  for player in Player.all {
+    if @game.hand(player).score == before.hand(player).score { continue }
+    cells = before.hand(player).picture.cells_in(@game.tray)
+    @say_apart(view.draw_tray(@game.tray, cells, @style))
+    @say("{view.possessive(player)} picture is made!")
+  }
+}
+
+fn Session.say_help(edit self) {
+  @say_apart([
+    "Make your picture appear anywhere in the tray, turned any way but not mirrored.",
+    "It counts no matter who slid, and you get a new one. The first to make {pictures_to_win} wins,",
+    "or whoever is ahead after {slides_per_game / 2} turns each.",
+    "",
+    "  c2     push that tile, and those in front of it, into the gap",
+    "         (but never back against the previous slide)",
+    "  show   draw the tray again",
+    "  help   print these rules",
+    "  quit   leave the game",
+  ])
+}
+
+fn Session.say_position(edit self) { @say_apart(view.draw_game(@game, @style)) }
+
+fn Session.prompt(edit self) {
+  turns = @game.slides_left.ceil_div(2).with_noun("turn", "turns")
+  @say("Your slide ({turns} left): {@game.tray.slides().map(grid.name).sorted().join(" ")}")
+}
+
+fn Session.score(self) -> Text { "you {@game.human.score}, computer {@game.computer.score}" }
+
+fn Session.say(edit self, take line: Text) { @output.push(line) }
+
+fn Session.say_apart(edit self, take lines: List<Text>) {
+  if @output.last() != "" { @say("") }
+  @output.append(lines)
+  @say("")
+}
+
+table reason(refusal: Refusal) -> Str {
+  :is_gap      => "that's the gap"
+  :not_in_line => "it isn't in the gap's row or column"
+  :pushes_back => "that would go back against the previous slide"
+}
+
+table verdict(outcome: Outcome) -> Str {
+  :won(:human)    => "You win!"
+  :won(:computer) => "The computer wins."
+  :drawn          => "It's a draw."
+}

@@ -1,0 +1,63 @@
+fn start(seed: u64, first: Player = :human) -> Session {
+  var session = Session.new(seed, :easy, first, :plain)
+  _ = session.take_output()
+  session
+}
+
+fn Session.ask(edit self, line: Str) -> List<Text> {
+  @respond(line)
+  @take_output()
+}
+
+const first_prompt = "Your slide (30 turns left): a1 b1 c2 c3 c4 c5 d1 e1"
+
+test "a line that isn't a legal slide gets its reason, and costs no turn" {
+  var session = start(1)
+  tray = session.game.tray
+  for (line, reply) in [
+    ("c1", "You can't push c1: that's the gap."),
+    ("a5", "You can't push a5: it isn't in the gap's row or column."),
+    ("f1", "That isn't a tile or a command. Name a tile, as in c2, or type help."),
+  ] {
+    expect session.ask(line) == [reply, first_prompt]
+    expect session.game.tray == tray
+  }
+}
+
+test "the computer replies to a slide, and its reply can't be undone" {
+  var session = start(1)
+  reply = session.ask(" A1 ")
+  expect reply[0] == "You push a1 right." and reply[1].starts_with("The computer pushes a")
+  expect session.ask("a1")[0] == "You can't push a1: that would go back against the previous slide."
+}
+
+test "a whole game announces each point, and ends as the rules say" {
+  var rng = random.new(3), ran_out = 0
+  for seed in 0..12 {
+    var session = Session.new(u64(seed), :easy, Player.all[seed % 2], :plain)
+    var lines = session.take_output()
+    while not session.is_over() {
+      slide = computer.choose(session.game, :easy, session.distances, edit rng)
+      lines.append(session.ask(grid.name(slide)))
+    }
+
+    mine = lines.count(line => line == "Your picture is made!")
+    its = lines.count(line => line == "The computer's picture is made!")
+    slides =
+      lines.count(line => line.starts_with("You push") or line.starts_with("The computer pushes"))
+    ending = if mine > its {
+      "You win!"
+    } else if its > mine {
+      "The computer wins."
+    } else {
+      "It's a draw."
+    }
+
+    expect lines.last() == "{ending} The score is you {mine}, computer {its}."
+    expect (max(mine, its) == 3 and slides <= 60) or (max(mine, its) < 3 and slides == 60)
+    expect lines.has("That was the last slide.") == (slides == 60)
+    ran_out += Int(slides == 60)
+  }
+
+  expect 0 < ran_out < 12
+}

@@ -1,0 +1,16 @@
+#!/bin/sh
+# Plays the built program, $PROGRAM, to the end of a game at each level.
+set -eu
+
+# Each pass over the tray names at least one legal slide, and a game has at most 30 turns.
+for turn in $(seq 30); do
+  for column in a b c d e; do printf "$column%s\n" 1 2 3 4 5; done
+done > moves
+
+for level in easy normal hard; do
+  "$PROGRAM" --seed 1 --level $level < moves > game
+  tail -n 1 game | grep -q '^The computer wins\.'
+
+  # The same seed and the same slides give the same game.
+  "$PROGRAM" --seed 1 --level $level < moves | cmp - game
+done

@@ -4,6 +4,7 @@ import ./computer { Level }
 import ./distances { Distances }
 import ./game { Game, Outcome, Player, pictures_to_win, slides_per_game }
 import ./grid { Cell }
+import ./hints
 import ./tray { Refusal }
 import ./view { Style }
 
@@ -13,6 +14,7 @@ pub type Session {
   style: Style,
   distances: Distances,
   computer_rng: random.Rng,
+  was_nudged: Bool = false,  // The player has had a hint in this turn.
   has_quit: Bool = false,
   output: List<Text> = [],
 }
@@ -39,6 +41,7 @@ pub fn Session.respond(edit self, line: Str) {
   match command {
     "quit" | "q" => @has_quit = true
     "help" | "?" => @say_help()
+    "hint" | "h" => @say_hint()
     "show" | "" => @say_position()
     else => return @try_slide(command)
   }
@@ -85,6 +88,7 @@ fn Session.slide(edit self, pushed: Cell) {
 
   before = @game
   @game.play(pushed, @distances)
+  @was_nudged = false
   way = @game.tray.last_slide else panic("a slide was just made")
   who = if before.to_move == :human { "You push" } else { "The computer pushes" }
   @say("{who} {grid.name(pushed)} {way.name}.")
@@ -97,6 +101,12 @@ fn Session.slide(edit self, pushed: Cell) {
   }
 }
 
+fn Session.say_hint(edit self) {
+  lines = if @was_nudged { hints.advice(@game, @distances) } else { hints.nudge(@game, @distances) }
+  @output.append(lines)
+  @was_nudged = true
+}
+
 fn Session.say_help(edit self) {
   @say_apart([
     "Make your picture appear anywhere in the tray, turned any way but not mirrored.",
@@ -105,6 +115,7 @@ fn Session.say_help(edit self) {
     "",
     "  c2     push that tile, and those in front of it, into the gap",
     "         (but never back against the previous slide)",
+    "  hint   say how far the pictures are, and the second time, suggest a slide",
     "  show   draw the tray again",
     "  help   print these rules",
     "  quit   leave the game",

@@ -61,3 +61,13 @@ test "a whole game announces each point, and ends as the rules say" {
 
   expect 0 < ran_out < 12
 }
+
+test "each turn's first hint is only a nudge, and hints don't change the game" {
+  var session = start(1), unaided = start(1)
+  expect session.ask("hint")[0] == "Your picture is 2 slides away, and the computer's is 2."
+  advice = session.ask("hint")
+  expect advice[0].starts_with("Try ")
+  expect session.ask("hint") == advice
+  expect session.ask("a1") == unaided.ask("a1")
+  expect session.ask("hint")[0].starts_with("Your picture is ")
+}

@@ -16,3 +16,15 @@
 5. Otherwise it never finishes my picture, or leaves it one slide away, if it can avoid that.
 6. The two pictures always differ, and nobody holds a picture that the tray already shows.
 7. I score exactly when my picture appears, whoever made the slide.
+
+## Other rules
+- Both players start two slides from their pictures. A later picture is also two slides away, or the
+  nearest there is beyond that. It's one slide away only if there's no other to deal.
+- One slide can score for both players. Equal scores at the end, even 3 each, are a draw.
+- A picture that appears in two places at once scores once.
+- The computer doesn't know which pictures will be dealt next.
+- Hints and refused lines cost no turn, and don't change how the computer plays.
+- Commands ignore case and surrounding spaces. `h`, `?` and `q` are short for `hint`, `help` and
+  `quit`, and an empty line is `show`.
+- The end of input leaves the game. The exit code is 0 whoever wins, 1 if input can't be read, and
+  2 for a bad option.

@@ -12,8 +12,10 @@
 1. The tray always holds the same tiles and exactly one gap.
 2. Nobody can undo the previous slide, and the player to move always has a slide to make.
 3. Every picture can be made from the tiles in the tray, by legal slides.
-4. If the computer can finish its picture in one slide, it does, at every level.
-5. Otherwise it never finishes my picture, or leaves it one slide away, if it can avoid that.
+4. If the computer can finish its picture in one slide, it does, at every level, and without
+   finishing mine too if it can.
+5. Otherwise it never finishes my picture, or leaves it one slide away, if it can avoid that. If it
+   has to do one of those, it leaves my picture one slide away.
 6. The two pictures always differ, and nobody holds a picture that the tray already shows.
 7. I score exactly when my picture appears, whoever made the slide.
 

@@ -32,6 +32,7 @@ pub fn is_one_slide_away(picture: Picture, tray: Tray) -> Bool {
 pub fn effect(turn: Turn, pushed: Cell) -> Effect {
   proved require turn.tray.allows(pushed)
   claim (result is :finishes_own | :finishes_both) == scores(turn, pushed)
+  claim (result is :finishes_rival | :finishes_both) == not gives_rival_nothing(turn, pushed)
   claim if not scores(turn, pushed) { (result == :safe) == holds_off_rival(turn, pushed) }
 
   tray = turn.tray.after(pushed)
@@ -47,10 +48,12 @@ spec fn scores(turn: Turn, slide: Cell) -> Bool {
   turn.tray.allows(slide) and turn.own.is_in(turn.tray.after(slide))
 }
 
+spec fn gives_rival_nothing(turn: Turn, slide: Cell) -> Bool {
+  turn.tray.allows(slide) and not turn.rival.is_in(turn.tray.after(slide))
+}
+
 spec fn holds_off_rival(turn: Turn, slide: Cell) -> Bool {
-  turn.tray.allows(slide)
-    and not turn.rival.is_in(turn.tray.after(slide))
-    and not is_one_slide_away(turn.rival, turn.tray.after(slide))
+  gives_rival_nothing(turn, slide) and not is_one_slide_away(turn.rival, turn.tray.after(slide))
 }
 
 // The legal slides that have the best effect.
@@ -94,6 +97,14 @@ pub fn choose(game: Game, level: Level, distances: Distances, edit rng: random.R
   claim every slide: Cell {
     if holds_off_rival(Turn.new(game), slide) {
       scores(Turn.new(game), result) or holds_off_rival(Turn.new(game), result)
+    }
+  }
+
+  // It only gives the rival a point if every slide does, or every slide that scores does.
+  claim every slide: Cell {
+    if gives_rival_nothing(Turn.new(game), slide)
+        and (scores(Turn.new(game), slide) or not scores(Turn.new(game), result)) {
+      gives_rival_nothing(Turn.new(game), result)
     }
   }
 

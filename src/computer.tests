@@ -1,4 +1,6 @@
 import ./game { Player }
+import ./picture { all_pictures }
+import ./samples { tray_in_play }
 
 test "a picture that's one slide away is finished, and a threat is met if it can be" {
   level = each(Level.easy, :normal)
@@ -21,6 +23,46 @@ test "a picture that's one slide away is finished, and a threat is met if it can
   }
 
   expect finished > 30 and defended > 30
+}
+
+// The slides that are left after dropping those that fail `is_wanted`, unless they all do.
+fn preferring(slides: [Cell], is_wanted: fn(Cell) -> Bool) -> List<Cell> {
+  if slides.any(is_wanted) { slides.filter(is_wanted) } else { copy slides }
+}
+
+// Rules 4 and 5, one wish at a time.
+fn model_soundest(turn: Turn) -> List<Cell> {
+  tray = turn.tray
+  scoring = preferring(tray.slides(), slide => turn.own.is_in(tray.after(slide)))
+  sparing = preferring(scoring, slide => not turn.rival.is_in(tray.after(slide)))
+  preferring(sparing, slide => {
+    next = tray.after(slide)
+    turn.own.is_in(next)
+      or turn.rival.is_in(next)
+      or not next.slides().any(reply => turn.rival.is_in(next.after(reply)))
+  })
+}
+
+// Real games seldom have a turn with no safe slide, so this tries every pair of pictures.
+test "the soundest slides are the ones that the rules ask for, with any two pictures" {
+  var choices = Set<(Effect, Effect)>()
+  for seed in 0..12 {
+    tray = tray_in_play(seed)
+    absent = all_pictures.filter(picture => not picture.is_in(tray))
+    for own in absent {
+      for rival in absent.filter(picture => picture != own) {
+        turn = Turn { tray, own, rival }
+        soundest = soundest_slides(turn)
+        expect soundest == model_soundest(turn)
+        for slide in tray.slides() {
+          choices.add((effect(turn, soundest[0]), effect(turn, slide)))
+        }
+      }
+    }
+  }
+
+  expect choices.has((:finishes_own, :finishes_both)) and choices.has((:finishes_both, :safe))
+  expect choices.has((:safe, :opens_rival)) and choices.has((:opens_rival, :finishes_rival))
 }
 
 // How many more games `level` wins than it loses. The two take turns to start.

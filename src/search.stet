@@ -16,6 +16,8 @@ pub data Turn { tray: Tray, own: Picture, rival: Picture }
 pub fn Turn.new(game: Game) -> Turn {
   claim if game.to_move == :computer {
     result == Turn { tray: game.tray, own: game.computer.picture, rival: game.human.picture }
+  } else {
+    result == Turn { tray: game.tray, own: game.human.picture, rival: game.computer.picture }
   }
 
   own = game.hand(game.to_move).picture

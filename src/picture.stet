@@ -60,12 +60,50 @@ fn Picture.is_at(self, tray: Tray, group: Group) -> Bool {
     and tray.cells[group.last] == @last
 }
 
-pub fn Picture.is_in(self, tray: Tray) -> Bool { placements.any(group => @is_at(tray, group)) }
+// The cells lie as a picture's do: the first is beside the corner, and the last is where a quarter
+// turn around the corner takes it, as it takes the cell below to the cell on the right.
+pub spec fn is_placement(group: Group) -> Bool {
+  down = group.first / side - group.corner / side
+  across = group.first % side - group.corner % side
+  down.abs() + across.abs() == 1
+    and group.last / side == group.corner / side - across
+    and group.last % side == group.corner % side + down
+}
+
+// The group's tiles have the picture's patterns, wherever they lie.
+pub spec fn has_tiles(tray: Tray, group: Group, picture: Picture) -> Bool {
+  tray.cells[group.first] == picture.first
+    and tray.cells[group.corner] == picture.corner
+    and tray.cells[group.last] == picture.last
+}
+
+pub fn Picture.is_in(self, tray: Tray) -> Bool {
+  claim result == any group: Group { is_placement(group) and has_tiles(tray, group, self) }
+
+  proof placements_are_right()
+  placements.any(group => @is_at(tray, group))
+}
+
+pub proof fn placements_are_right() {
+  claim every group: Group { placements.has(group) == is_placement(group) }
+}
 
 // The cells that show this picture, wherever it appears.
 pub fn Picture.cells_in(self, tray: Tray) -> List<Cell> {
+  claim every cell: Cell {
+    result.has(cell) == any group: Group {
+      is_placement(group) and has_tiles(tray, group, self) and group.cells().has(cell)
+    }
+  }
+
+  proof placements_are_right()
   var cells = List<Cell>()
-  for group in placements {
+  for at, group in placements {
+    invariant every cell: Cell {
+      cells.has(cell)
+        == any seen in placements[..at] { has_tiles(tray, seen, self) and seen.cells().has(cell) }
+    }
+
     if @is_at(tray, group) { cells.extend(group.cells()) }
   }
 

@@ -55,6 +55,13 @@ pub fn Game.hand(self, player: Player) -> Hand {
 
 // Returns none while the game is still going.
 pub fn Game.outcome(self) -> Outcome? {
+  claim (result is none)
+    == (@slides_left > 0 and @human.score < pictures_to_win and @computer.score < pictures_to_win)
+  claim if result is not none {
+    (result == :won(:human)) == (@human.score > @computer.score)
+      and (result == :won(:computer)) == (@computer.score > @human.score)
+  }
+
   if @slides_left > 0 and max(@human.score, @computer.score) < pictures_to_win { return none }
   if @human.score == @computer.score { return :drawn }
   :won(if @human.score > @computer.score { :human } else { :computer })

@@ -1,6 +1,6 @@
 // The tray of tiles. Only a legal slide can change one.
 import random
-import ./grid { Cell, Direction, cell_count }
+import ./grid { Cell, Direction, cell_count, side }
 
 pub type Pattern = mesh | ring | stripes | dots
 
@@ -94,4 +94,27 @@ pub fn Tray.after(self, pushed: Cell) -> Tray {
 pub proof fn no_reply_undoes_a_slide(tray: Tray, slide: Cell, reply: Cell) {
   require tray.allows(slide), tray.after(slide).allows(reply)
   claim tray.after(slide).after(reply).cells != tray.cells
+}
+
+// The rule against undoing bars no more than it has to: a reply may push any tile in line with the
+// gap, except on the side that the last slide's tiles went to.
+pub proof fn only_pushing_back_is_barred(tray: Tray, slide: Cell, reply: Cell) {
+  require tray.allows(slide)
+  claim tray.after(slide).allows(reply)
+    == (is_in_line(slide, reply) and bearing(slide, reply) != bearing(slide, tray.gap))
+}
+
+pub proof fn any_tile_in_line_may_go_first(tray: Tray, slide: Cell) {
+  require tray.last_slide is none
+  claim tray.allows(slide) == is_in_line(tray.gap, slide)
+}
+
+// Which way `to` lies from `from`, down and across. Each is -1, 0 or 1.
+spec fn bearing(from: Cell, to: Cell) -> (Int, Int) {
+  ((to / side - from / side).sign(), (to % side - from % side).sign())
+}
+
+spec fn is_in_line(from: Cell, to: Cell) -> Bool {
+  (down, across) = bearing(from, to)
+  (down == 0) != (across == 0)
 }

@@ -4,7 +4,7 @@
 // one table serves every picture. Pictures count any way up, so the table only holds trays whose
 // last slide went up, and the others are turned to match.
 import ./grid { Cell, Direction, cell_count }
-import ./picture { Group, Picture, placements }
+import ./picture { Group, Picture, is_placement, placements }
 import ./tray { Pattern, Tray, tiles_per_pattern }
 
 const table_size = cell_count * cell_count * cell_count * cell_count
@@ -13,6 +13,14 @@ const table_size = cell_count * cell_count * cell_count * cell_count
 const unreached: u8 = 255
 
 pub type Distances { slides: List<u8> } where slides.size == table_size
+  claim every position: Position { is_right_at(@slides, position) }
+
+// The build fills the table and checks it, so a wrong one can't be built. These are two constants
+// because one may take only a billion steps, and together they take more.
+const searched = search_backward()
+const precomputed: Distances = checked(searched)
+
+pub fn Distances.new() -> Distances { precomputed }
 
 data Position { gap: Cell, group: Group }
 
@@ -28,6 +36,78 @@ fn Position.after(self, pushed: Cell) -> Position {
   Position { gap: pushed, group: @group.map(cell => grid.carried(cell, pushed, @gap)) }
 }
 
+fn Position.is_possible(self) -> Bool {
+  Group { first, corner, last } = @group
+  first != corner and first != last and corner != last and not @group.cells().has(@gap)
+}
+
+// The table's position after a slide, or none if that slide can't follow one that went up.
+fn Position.next(self, pushed: Cell) -> Position? {
+  way = try grid.direction(pushed, @gap)
+  if way == :down { none } else { @after(pushed).turned(way) }
+}
+
+// A finished picture is no slides away, and any other is one more than after the best slide.
+spec fn is_right_at(slides: [u8], position: Position) -> Bool {
+  opaque
+  if slides.size != table_size { return false }
+  distance = slides[position.index()]
+  if not position.is_possible() { return distance == unreached }
+  if is_placement(position.group) { return distance == 0 }
+  distance < unreached
+    and (any pushed: Cell {
+      position.next(pushed) is some(next) and slides[next.index()] + 1 == distance
+    })
+    and every pushed: Cell {
+      if position.next(pushed) is some(next) { slides[next.index()] + 1 >= distance }
+    }
+}
+
+fn passes_check(slides: [u8], position: Position) -> Bool {
+  require slides.size == table_size
+  claim result == is_right_at(slides, position)
+
+  distance = slides[position.index()]
+  if not position.is_possible() { return distance == unreached }
+  if is_placement(position.group) { return distance == 0 }
+  var has_best_slide = false
+  for pushed in 0..cell_count {
+    next = position.next(pushed) else continue
+    by_this_slide = Int(slides[next.index()]) + 1
+    if by_this_slide < distance { return false }
+    if by_this_slide == distance { has_best_slide = true }
+  }
+
+  distance < unreached and has_best_slide
+}
+
+fn Position.at(index: Int) -> Position {
+  require 0 <= index < table_size
+
+  Position {
+    gap: index / cell_count / cell_count / cell_count,
+    group: Group {
+      first: index / cell_count / cell_count % cell_count,
+      corner: index / cell_count % cell_count,
+      last: index % cell_count,
+    },
+  }
+}
+
+fn checked(take slides: List<u8>) -> Distances {
+  require slides.size == table_size
+
+  for index in 0..table_size {
+    invariant every position: Position {
+      if position.index() < index { is_right_at(slides, position) }
+    }
+
+    if not passes_check(slides, Position.at(index)) { panic("the distance table is wrong") }
+  }
+
+  Distances { slides }
+}
+
 fn finished_positions() -> List<Position> {
   var positions = List<Position>()
   for group in placements {
@@ -40,7 +120,7 @@ fn finished_positions() -> List<Position> {
 }
 
 // Searches breadth first, backward from the finished pictures.
-pub fn Distances.new() -> Distances {
+fn search_backward() -> List<u8> {
   var slides = List.filled(table_size, unreached), queue = Deque<Position>()
   for position in finished_positions() {
     slides[position.index()] = 0
@@ -64,7 +144,7 @@ pub fn Distances.new() -> Distances {
     }
   }
 
-  Distances { slides }
+  slides
 }
 
 // The fewest legal slides after which the tray shows the picture.

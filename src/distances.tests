@@ -5,6 +5,21 @@ test "any three tiles can be brought together, wherever they and the gap are" {
   expect Distances.new().slides.count(distance => distance != unreached) == 25 * 24 * 23 * 22
 }
 
+test "the check refuses an entry that's too small, too large or unreached" {
+  var slides = Distances.new().slides
+  for index in 0..table_size by 997 {
+    position = Position.at(index)
+    right = slides[index]
+    expect position.index() == index and passes_check(slides, position)
+    for wrong in [right -% 1, right +% 1, unreached].filter(distance => distance != right) {
+      slides[index] = wrong
+      expect not passes_check(slides, position)
+    }
+
+    slides[index] = right
+  }
+}
+
 test "every picture has a route of legal slides that ends by making it" {
   distances = Distances.new()
   for start in [Tray.new(), tray_in_play(1), tray_in_play(2), tray_in_play(3), tray_in_play(4)] {

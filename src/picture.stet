@@ -62,7 +62,7 @@ fn Picture.is_at(self, tray: Tray, group: Group) -> Bool {
 
 // The cells lie as a picture's do: the first is beside the corner, and the last is where a quarter
 // turn around the corner takes it, as it takes the cell below to the cell on the right.
-pub spec fn is_placement(group: Group) -> Bool {
+pub fn is_placement(group: Group) -> Bool {
   down = group.first / side - group.corner / side
   across = group.first % side - group.corner % side
   down.abs() + across.abs() == 1

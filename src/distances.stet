@@ -3,8 +3,10 @@
 // That depends only on the gap, the last slide and the cells of the three tiles that are used, so
 // one table serves every picture. Pictures count any way up, so the table only holds trays whose
 // last slide went up, and the others are turned to match.
+part proofs/distances
+
 import ./grid { Cell, Direction, cell_count }
-import ./picture { Group, Picture, is_placement, placements }
+import ./picture { Group, Picture, has_tiles, is_placement, placements }
 import ./tray { Pattern, Tray, tiles_per_pattern }
 
 const table_size = cell_count * cell_count * cell_count * cell_count
@@ -147,8 +149,48 @@ fn search_backward() -> List<u8> {
   slides
 }
 
+// Some `slides` legal slides, or fewer, make the picture.
+pub spec fn is_within(slides: Int, picture: Picture, tray: Tray) -> Bool {
+  decreases max(slides, 0)
+
+  (slides >= 0 and picture.is_in(tray))
+    or (slides > 0 and any slide: Cell {
+      tray.allows(slide) and is_within(slides - 1, picture, tray.after(slide))
+    })
+}
+
+pub proof fn every_picture_can_be_made(picture: Picture, tray: Tray) {
+  claim any slides: Int { is_within(slides, picture, tray) }
+
+  distance_is_fewest_slides(precomputed, picture, tray, precomputed.to(picture, tray))
+}
+
+pub proof fn distance_is_fewest_slides(
+  distances: Distances,
+  picture: Picture,
+  tray: Tray,
+  slides: Int,
+) {
+  claim (distances.to(picture, tray) <= slides) == is_within(slides, picture, tray)
+  decreases max(slides, 0)
+
+  distance_follows_slides(distances, picture, tray)
+  if slides > 0 {
+    prove every slide: Cell {
+      if tray.allows(slide) {
+        (distances.to(picture, tray.after(slide)) <= slides - 1)
+          == is_within(slides - 1, picture, tray.after(slide))
+      }
+    } by {
+      distance_is_fewest_slides(distances, picture, tray.after(slide), slides - 1)
+    }
+  }
+}
+
 // The fewest legal slides after which the tray shows the picture.
 pub fn Distances.to(self, picture: Picture, tray: Tray) -> Int {
+  claim never panics
+
   match tray.last_slide {
     some(way) => @nearest_group(picture, tray, way)
     // Any first slide is legal after one of these two.
@@ -156,16 +198,47 @@ pub fn Distances.to(self, picture: Picture, tray: Tray) -> Int {
   }
 }
 
+// How far these three tiles are from making a picture.
+spec fn Distances.entry(self, gap: Cell, group: Group, last_slide: Direction) -> u8 {
+  @slides[Position { gap, group }.turned(last_slide).index()]
+}
+
 fn Distances.nearest_group(self, picture: Picture, tray: Tray, last_slide: Direction) -> u8 {
+  claim never panics
+  claim every group: Group {
+    if has_tiles(tray, group, picture) { result <= @entry(tray.gap, group, last_slide) }
+  }
+
+  claim is_entry_or_unreached(result, self, picture, tray, last_slide)
+
   gap = grid.turned(tray.gap, last_slide)
   corners = turned_cells(tray, picture.corner, last_slide)
   lasts = turned_cells(tray, picture.last, last_slide)
+  firsts = turned_cells(tray, picture.first, last_slide)
   var nearest = unreached
-  for first in turned_cells(tray, picture.first, last_slide) {
-    for corner in corners {
-      for last in lasts {
+  for i, first in firsts {
+    invariant is_entry_or_unreached(nearest, self, picture, tray, last_slide)
+    invariant is_lower_bound(nearest, self, gap, firsts[..i], corners, lasts)
+
+    spec before_first = nearest
+
+    for j, corner in corners {
+      invariant is_entry_or_unreached(nearest, self, picture, tray, last_slide)
+      invariant nearest <= before_first
+      invariant is_lower_bound(nearest, self, gap, [first], corners[..j], lasts)
+
+      spec before_corner = nearest
+
+      for k, last in lasts {
+        invariant is_entry_or_unreached(nearest, self, picture, tray, last_slide)
+        invariant nearest <= before_corner
+        invariant is_lower_bound(nearest, self, gap, [first], [corner], lasts[..k])
+
         position = Position { gap, group: Group { first, corner, last } }
         nearest = min(nearest, @slides[position.index()])
+        spec group = position.group.map(cell => grid.turned_back(cell, last_slide))
+        prove has_tiles(tray, group, picture)
+        prove @entry(tray.gap, group, last_slide) == @slides[position.index()]
       }
     }
   }
@@ -174,8 +247,23 @@ fn Distances.nearest_group(self, picture: Picture, tray: Tray, last_slide: Direc
 }
 
 fn turned_cells(tray: Tray, pattern: Pattern, way: Direction) -> [Cell; tiles_per_pattern] {
+  claim never panics
+  claim every cell: Cell {
+    if tray.cells[cell] == pattern { result.has(grid.turned(cell, way)) }
+  }
+
+  claim every cell in result { tray.cells[grid.turned_back(cell, way)] == pattern }
+
   var cells: [Cell; tiles_per_pattern] = [0; tiles_per_pattern], found = 0
   for cell in 0..cell_count {
+    invariant found == tray.cells[..cell].count(tile => tile == pattern)
+    invariant found <= tiles_per_pattern
+    invariant every seen in 0..cell {
+      if tray.cells[seen] == pattern { cells[..found].has(grid.turned(seen, way)) }
+    }
+
+    invariant every kept in cells[..found] { tray.cells[grid.turned_back(kept, way)] == pattern }
+
     if tray.cells[cell] == pattern {
       cells[found] = grid.turned(cell, way)
       found += 1

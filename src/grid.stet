@@ -56,6 +56,12 @@ pub fn turned(cell: Cell, way: Direction) -> Cell {
   }
 }
 
+pub spec fn turned_back(cell: Cell, way: Direction) -> Cell {
+  claim turned(result, way) == cell
+
+  turned(cell, if way is :left { :right } else if way is :right { :left } else { way })
+}
+
 pub fn column_name(column: Line) -> Char { Char(u8('a') + u8(column)) }
 
 // A name such as "c2", which is the third column of the second row.

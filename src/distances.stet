@@ -275,8 +275,18 @@ fn turned_cells(tray: Tray, pattern: Pattern, way: Direction) -> [Cell; tiles_pe
 
 // One of the shortest ways to make the picture.
 pub fn Distances.route(self, picture: Picture, start: Tray) -> List<Cell> {
+  claim after_all(start, result) is some(end) and picture.is_in(end)
+  claim result.size == @to(picture, start)
+  claim never panics
+
+  proof distance_follows_slides(self, picture, start)
   var route = List<Cell>(), tray = start
   for remaining in reverse 0..@to(picture, start) {
+    invariant after_all(start, route) == tray and @to(picture, tray) == remaining
+    invariant route.size + remaining == @to(picture, start)
+
+    proof distance_follows_slides(self, picture, tray)
+
     slides = tray.slides()
     slide = slides.first_where(slide => @to(picture, tray.after(slide)) == remaining)
       else panic("some slide leads closer to the picture")
@@ -284,5 +294,13 @@ pub fn Distances.route(self, picture: Picture, start: Tray) -> List<Cell> {
     tray = tray.after(slide)
   }
 
+  proof distance_follows_slides(self, picture, tray)
   route
+}
+
+// The tray after these slides, or none if one of them isn't legal.
+pub spec fn after_all(start: Tray, slides: [Cell]) -> Tray? {
+  last = slides.last() else return start
+  tray = try after_all(start, slides[..slides.size - 1])
+  if tray.allows(last) { tray.after(last) } else { none }
 }

@@ -2,7 +2,7 @@
 import random
 import ./distances { Distances }
 import ./grid { Cell }
-import ./picture { Picture, all_pictures }
+import ./picture { Picture, all_pictures, some_picture_is_free }
 import ./tray { Tray }
 
 pub const pictures_to_win = 3
@@ -72,6 +72,7 @@ pub fn Game.play(edit self, pushed: Cell, distances: Distances) {
   claim @tray == (old @tray).after(pushed)
   claim @to_move != old @to_move and @slides_left == old @slides_left - 1
   claim is_settled(old @human, @human, @tray) and is_settled(old @computer, @computer, @tray)
+  claim never panics
 
   @tray = @tray.after(pushed)
   @human.settle(@tray, @computer.picture, distances, edit @rng)
@@ -99,7 +100,9 @@ fn Hand.settle(edit self, tray: Tray, taken: Picture, distances: Distances, edit
 // Picks at random among the free pictures whose distance is fairest.
 fn deal(tray: Tray, taken: Picture?, distances: Distances, edit rng: random.Rng) -> Picture {
   claim result != taken and not result.is_in(tray)
+  claim never panics
 
+  proof some_picture_is_free(tray, taken)
   var deck = copy all_pictures
   rng.shuffle(edit deck)
   free = deck.filter(picture => picture != taken and not picture.is_in(tray))

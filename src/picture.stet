@@ -1,4 +1,6 @@
 // The pictures that players try to make: three tiles around a corner, any way up.
+part proofs/picture
+
 import ./grid { Cell, cell_at, side }
 import ./tray { Pattern, Tray }
 
@@ -113,4 +115,34 @@ pub fn Picture.cells_in(self, tray: Tray) -> List<Cell> {
 pub proof fn every_tray_has_the_tiles(tray: Tray, picture: Picture, pattern: Pattern) {
   claim [picture.first, picture.corner, picture.last].count(tile => tile == pattern)
     <= tray.cells.count(tile => tile == pattern)
+}
+
+// There are as many pictures as placements, and the gap leaves at least three placements empty. So
+// some picture is absent, even without the one that the other player holds.
+pub proof fn some_picture_is_free(tray: Tray, taken: Picture?) {
+  claim any picture in all_pictures { picture != taken and not picture.is_in(tray) }
+
+  gap_breaks_three_placements(tray.gap)
+  whole = placements_without(tray.gap)
+  unavailable = whole.map(group => picture_at(tray, group)) + [taken]
+  placements_are_right()
+  prove every group: Group {
+    if is_placement(group) and picture_at(tray, group) is not none {
+      unavailable.has(picture_at(tray, group))
+    }
+  } by {
+    prove whole.has(group)
+  }
+
+  prove every picture: Picture {
+    if picture.is_in(tray) { unavailable.has(picture) }
+  }
+
+  if every picture in all_pictures { unavailable.has(picture) } {
+    pigeonhole(all_pictures, picture => some(picture), unavailable)
+  }
+}
+
+pub proof fn no_picture_is_left_out() {
+  claim every picture: Picture { all_pictures.has(picture) }
 }

@@ -1,8 +1,8 @@
 // The duel: whose turn it is, who scores, and which pictures come next.
 import random
-import ./distances { Distances }
+import ./distances { Distances, distance_follows_slides }
 import ./grid { Cell }
-import ./picture { Picture, all_pictures, some_picture_is_free }
+import ./picture { Picture, all_pictures, no_picture_is_left_out, some_picture_is_free }
 import ./tray { Tray }
 
 pub const pictures_to_win = 3
@@ -33,20 +33,40 @@ pub type Game {
   claim not @human.picture.is_in(@tray) and not @computer.picture.is_in(@tray)
 
 pub fn Game.new(take rng: random.Rng, first: Player, distances: Distances) -> Game {
+  claim distances.to(result.human.picture, result.tray) == 2
+  claim distances.to(result.computer.picture, result.tray) == 2
+  claim result.human.score == 0 and result.computer.score == 0
+  claim result.to_move == first and result.slides_left == slides_per_game
+
   tray = fair_tray(distances, edit rng)
   human = Hand { picture: deal(tray, none, distances, edit rng) }
+  proof another_is_as_far(human.picture, tray, distances)
   computer = Hand { picture: deal(tray, human.picture, distances, edit rng) }
   Game { tray, human, computer, to_move: first, slides_left: slides_per_game, rng }
 }
 
 // Shuffles until both players can start equally far from their pictures.
 fn fair_tray(distances: Distances, edit rng: random.Rng) -> Tray {
+  claim all_pictures.count(picture => distances.to(picture, result) == deal_distance) >= 2
+
   loop {
     tray = Tray.shuffled(edit rng)
     if all_pictures.count(picture => distances.to(picture, tray) == deal_distance) >= 2 {
       return tray
     }
   }
+}
+
+proof fn another_is_as_far(taken: Picture, tray: Tray, distances: Distances) {
+  require all_pictures.count(picture => distances.to(picture, tray) == deal_distance) >= 2
+  claim any other: Picture {
+    other != taken and distances.to(other, tray) == deal_distance
+  }
+
+  prove all_pictures.count(picture => picture == taken) <= 1
+  prove all_pictures.count(
+    picture => picture != taken and distances.to(picture, tray) == deal_distance
+  ) > 0
 }
 
 pub fn Game.hand(self, player: Player) -> Hand {
@@ -72,6 +92,10 @@ pub fn Game.play(edit self, pushed: Cell, distances: Distances) {
   claim @tray == (old @tray).after(pushed)
   claim @to_move != old @to_move and @slides_left == old @slides_left - 1
   claim is_settled(old @human, @human, @tray) and is_settled(old @computer, @computer, @tray)
+  claim @human.picture == old @human.picture
+    or is_fairest(@human.picture, @computer.picture, @tray, distances)
+  claim @computer.picture == old @computer.picture
+    or is_fairest(@computer.picture, @human.picture, @tray, distances)
   claim never panics
 
   @tray = @tray.after(pushed)
@@ -90,6 +114,15 @@ spec fn is_settled(before: Hand, now: Hand, tray: Tray) -> Bool {
   }
 }
 
+// If another picture could be dealt that's two or more slides away, so is this one, and no farther.
+spec fn is_fairest(dealt: Picture, taken: Picture?, tray: Tray, distances: Distances) -> Bool {
+  every other: Picture {
+    if other != taken and distances.to(other, tray) >= 2 {
+      2 <= distances.to(dealt, tray) <= distances.to(other, tray)
+    }
+  }
+}
+
 fn Hand.settle(edit self, tray: Tray, taken: Picture, distances: Distances, edit rng: random.Rng) {
   if @picture.is_in(tray) {
     @score += 1
@@ -100,14 +133,34 @@ fn Hand.settle(edit self, tray: Tray, taken: Picture, distances: Distances, edit
 // Picks at random among the free pictures whose distance is fairest.
 fn deal(tray: Tray, taken: Picture?, distances: Distances, edit rng: random.Rng) -> Picture {
   claim result != taken and not result.is_in(tray)
+  claim is_fairest(result, taken, tray, distances)
   claim never panics
 
   proof some_picture_is_free(tray, taken)
+  proof no_picture_is_left_out()
+  prove every other: Picture { (distances.to(other, tray) <= 0) == other.is_in(tray) } by {
+    distance_follows_slides(distances, other, tray)
+  }
+
   var deck = copy all_pictures
   rng.shuffle(edit deck)
+  prove every other: Picture { deck.has(other) } by { prove all_pictures.has(other) }
   free = deck.filter(picture => picture != taken and not picture.is_in(tray))
-  free.min_by(picture => unfairness(distances.to(picture, tray)))
+  prove every other: Picture {
+    if other != taken and distances.to(other, tray) >= 2 { free.has(other) }
+  } by {
+    prove deck.has(other)
+    prove not other.is_in(tray)
+  }
+
+  dealt = free.min_by(picture => unfairness(distances.to(picture, tray)))
     else panic("the gap breaks at least 3 of the 64 placements, so 3 of the 64 pictures are absent")
+  prove every other in free {
+    unfairness(distances.to(dealt, tray)) <= unfairness(distances.to(other, tray))
+  }
+
+  prove distances.to(dealt, tray) > 0
+  dealt
 }
 
 // A picture that's one slide away could be a free point, so it's the last resort.

@@ -24,6 +24,21 @@ test "a picture scores for its owner, whoever slides, and is replaced" {
   }
 }
 
+test "a picture that's one slide away is dealt last" {
+  expect [1, 5, 3, 2, 4].sorted_by(distance => unfairness(distance)) == [2, 3, 4, 5, 1]
+}
+
+test "any picture that's two slides away may be dealt, except the other player's" {
+  distances = Distances.new()
+  var rng = random.new(1)
+  tray = fair_tray(distances, edit rng)
+  fair = all_pictures.filter(picture => distances.to(picture, tray) == 2)
+  var dealt = Set<Picture>()
+  for _ in 0..300 { dealt.add(deal(tray, fair[0], distances, edit rng)) }
+
+  expect dealt == Set.of(fair[1..])
+}
+
 fn outcome_of(human: Size, computer: Size, slides_left: Size) -> Outcome? {
   var game = Game.new(random.new(1), :human, Distances.new())
   game.human.score = human

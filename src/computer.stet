@@ -56,6 +56,23 @@ spec fn holds_off_rival(turn: Turn, slide: Cell) -> Bool {
   gives_rival_nothing(turn, slide) and not is_one_slide_away(turn.rival, turn.tray.after(slide))
 }
 
+// The slide is legal, and overlooks nothing that's one slide away.
+pub spec fn is_sound(turn: Turn, chosen: Cell) -> Bool {
+  can_score = any slide: Cell { scores(turn, slide) }
+  can_score_alone = any slide: Cell { scores(turn, slide) and gives_rival_nothing(turn, slide) }
+  can_hold_off = any slide: Cell { holds_off_rival(turn, slide) }
+  can_give_nothing = any slide: Cell { gives_rival_nothing(turn, slide) }
+
+  if can_score_alone {
+    return scores(turn, chosen) and gives_rival_nothing(turn, chosen)
+  }
+
+  if can_score { return scores(turn, chosen) }
+  if can_hold_off { return holds_off_rival(turn, chosen) }
+  if can_give_nothing { return gives_rival_nothing(turn, chosen) }
+  turn.tray.allows(chosen)
+}
+
 // The legal slides that have the best effect.
 fn soundest_slides(turn: Turn) -> List<Cell> {
   claim result.size > 0
@@ -89,24 +106,7 @@ fn soundest_slides(turn: Turn) -> List<Cell> {
 
 // Ties are broken at random, so that play doesn't go in circles.
 pub fn choose(game: Game, level: Level, distances: Distances, edit rng: random.Rng) -> Cell {
-  claim game.tray.allows(result)
-  claim every slide: Cell {
-    if scores(Turn.new(game), slide) { scores(Turn.new(game), result) }
-  }
-
-  claim every slide: Cell {
-    if holds_off_rival(Turn.new(game), slide) {
-      scores(Turn.new(game), result) or holds_off_rival(Turn.new(game), result)
-    }
-  }
-
-  // It only gives the rival a point if every slide does, or every slide that scores does.
-  claim every slide: Cell {
-    if gives_rival_nothing(Turn.new(game), slide)
-        and (scores(Turn.new(game), slide) or not scores(Turn.new(game), result)) {
-      gives_rival_nothing(Turn.new(game), result)
-    }
-  }
+  claim is_sound(Turn.new(game), result)
 
   turn = Turn.new(game)
   var slides = soundest_slides(turn)

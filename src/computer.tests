@@ -65,6 +65,41 @@ test "the soundest slides are the ones that the rules ask for, with any two pict
   expect choices.has((:safe, :opens_rival)) and choices.has((:opens_rival, :finishes_rival))
 }
 
+test "a level searches as far ahead as it says, but not past the last slide" {
+  (level, depth) = each((Level.normal, 2), (Level.hard, 8))
+  distances = Distances.new()
+  var rng = random.new(7), near_the_end = 0
+  for seed in 0..40 {
+    var game = Game.new(random.new(seed), :human, distances)
+    while game.outcome() is none {
+      if game.slides_left is 60 | 1..=3 {
+        turn = Turn.new(game)
+        ahead = min(depth, game.slides_left)
+        best = soundest_slides(turn).map(slide => search.value(turn, slide, ahead, distances)).max()
+        expect search.value(turn, choose(game, level, distances, edit rng), ahead, distances)
+          == best
+        near_the_end += Int(game.slides_left == 1)
+      }
+
+      game.play(choose(game, :easy, distances, edit rng), distances)
+    }
+  }
+
+  expect near_the_end >= 5
+}
+
+test "the easy level has no plan, so it may make any sound slide" {
+  distances = Distances.new()
+  var rng = random.new(7)
+  for seed in 0..10 {
+    game = Game.new(random.new(seed), :computer, distances)
+    var chosen = Set<Cell>()
+    for _ in 0..100 { chosen.add(choose(game, :easy, distances, edit rng)) }
+
+    expect chosen == Set.of(soundest_slides(Turn.new(game)))
+  }
+}
+
 // How many more games `level` wins than it loses. The two take turns to start.
 fn lead(level: Level, opponent: Level, games: Int) -> Int {
   distances = Distances.new()

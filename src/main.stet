@@ -29,6 +29,8 @@ fn play(options: Options) {
   first: Player = if options.second { :computer } else { :human }
   var session = Session.new(seed, options.level, first, terminal_style())
   loop {
+    invariant session.awaits_player()
+
     for line in session.take_output() { Console.print(line) }
     if session.is_over() { return }
 

@@ -1,10 +1,11 @@
 // The conversation with the player: a line goes in, and the lines of the reply come out.
 import random
-import ./computer { Level }
+import ./computer { Level, is_sound }
 import ./distances { Distances }
 import ./game { Game, Outcome, Player, pictures_to_win, slides_per_game }
 import ./grid { Cell }
 import ./hints
+import ./search { Turn }
 import ./tray { Refusal }
 import ./view { Style }
 
@@ -20,6 +21,8 @@ pub type Session {
 }
 
 pub fn Session.new(seed: u64, level: Level, first: Player, style: Style) -> Session {
+  claim result.level == level and result.awaits_player()
+
   distances = Distances.new()
   game = Game.new(random.stream(seed, 0), first, distances)
   var session = Session { game, level, style, distances, computer_rng: random.stream(seed, 1) }
@@ -31,11 +34,18 @@ pub fn Session.new(seed: u64, level: Level, first: Player, style: Style) -> Sess
 
 pub fn Session.is_over(self) -> Bool { @has_quit or @game.outcome() is not none }
 
+// The computer has made any slide that it was due to, so a typed slide is never made for it.
+pub spec fn Session.awaits_player(self) -> Bool {
+  @game.outcome() is not none or @game.to_move == :human
+}
+
 // Returns the lines that haven't been printed yet.
 pub fn Session.take_output(edit self) -> List<Text> { replace(edit @output, []) }
 
 pub fn Session.respond(edit self, line: Str) {
   require not @is_over()
+  proved require @awaits_player()
+  claim @awaits_player() and @level == old @level
 
   command = line.trim().lower_ascii()
   match command {
@@ -50,7 +60,7 @@ pub fn Session.respond(edit self, line: Str) {
 }
 
 fn Session.try_slide(edit self, command: Str) {
-  proved require @game.outcome() is none
+  proved require @game.outcome() is none and @game.to_move == :human
 
   pushed = grid.from_name(command) else {
     @say("That isn't a tile or a command. Name a tile, as in c2, or type help.")
@@ -68,6 +78,9 @@ fn Session.try_slide(edit self, command: Str) {
 
 // Lets the computer move if it's its turn, and then asks for a slide or ends the game.
 fn Session.advance(edit self) {
+  claim before computer.choose(_, level, _, _) { level == old @level }
+  claim @awaits_player()
+
   if @game.outcome() is none and @game.to_move == :computer {
     pushed = computer.choose(@game, @level, @distances, edit @computer_rng)
     @slide(pushed)
@@ -85,6 +98,7 @@ fn Session.advance(edit self) {
 // Makes the slide for whoever is to move, and tells what came of it.
 fn Session.slide(edit self, pushed: Cell) {
   proved require @game.tray.allows(pushed) and @game.outcome() is none
+  proved require @game.to_move == :human or is_sound(Turn.new(@game), pushed)
 
   before = @game
   @game.play(pushed, @distances)

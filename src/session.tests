@@ -31,6 +31,24 @@ test "the computer replies to a slide, and its reply can't be undone" {
   expect session.ask("a1")[0] == "You can't push a1: that would go back against the previous slide."
 }
 
+test "the computer plays at the level that was chosen" {
+  var first_slides = Set<List<Cell>>()
+  for level in Level.all {
+    var slides = List<Cell>()
+    for seed in 0..8 {
+      session = Session.new(u64(seed), level, :computer, :plain)
+      game = Game.new(random.stream(u64(seed), 0), :computer, session.distances)
+      var rng = random.stream(u64(seed), 1)
+      expect session.game.tray.gap == computer.choose(game, level, session.distances, edit rng)
+      slides.push(session.game.tray.gap)
+    }
+
+    first_slides.add(slides)
+  }
+
+  expect first_slides.size == 3
+}
+
 test "a whole game announces each point, and ends as the rules say" {
   var rng = random.new(3), ran_out = 0
   for seed in 0..12 {

@@ -1,3 +1,4 @@
+import ./grid { Cell }
 import ./samples { at }
 
 test "following the advice beats the easy computer, and its promises come true" {
@@ -19,4 +20,90 @@ test "following the advice beats the easy computer, and its promises come true" 
   }
 
   expect game.outcome() == :won(:human)
+}
+
+// The human's turns in some games between two easy players.
+fn sample_turns(games: Int, distances: Distances) -> List<Game> {
+  var turns = List<Game>(), rng = random.new(5)
+  for seed in 0..games {
+    var game = Game.new(random.new(seed), :human, distances)
+    while game.outcome() is none {
+      if game.to_move == :human { turns.push(game) }
+      game.play(computer.choose(game, :easy, distances, edit rng), distances)
+    }
+  }
+
+  turns
+}
+
+test "a nudge gives each player's own distance" {
+  distances = Distances.new()
+  var unequal = 0
+  for game in sample_turns(5, distances) {
+    mine = distances.to(game.human.picture, game.tray)
+    its = distances.to(game.computer.picture, game.tray)
+    noun = if mine == 1 { "slide" } else { "slides" }
+    expect nudge(game, distances)[0]
+      == "Your picture is {mine} {noun} away, and the computer's is {its}."
+    unequal += Int(mine != its)
+  }
+
+  expect unequal > 20
+}
+
+test "advice names the hard computer's slide, and a shortest route to the player's picture" {
+  distances = Distances.new()
+  for game in sample_turns(2, distances) {
+    lines = advice(game, distances)
+    var rng = random.new(0)
+    expect at(lines[0][4..6]) == computer.choose(game, :hard, distances, edit rng)
+
+    route = distances.route(game.human.picture, game.tray).map(grid.name)
+    told = "If every slide were yours, {route.join(" ")} would make your picture."
+    expect lines[1..] == if route.size == 1 { List<Text>() } else { [told] }
+  }
+}
+
+// What's true of the advised slide, worked out from the tray alone.
+fn model_explanation(game: Game, advised: Cell) -> Str {
+  tray = game.tray
+  mine = game.human.picture
+  its = game.computer.picture
+  if mine.is_in(tray.after(advised)) {
+    if its.is_in(tray.after(advised)) { return "It makes your picture, but the computer's too." }
+    return "It makes your picture."
+  }
+
+  if tray.slides().all(slide => its.is_in(tray.after(slide))) {
+    return "Every slide makes the computer's picture."
+  }
+
+  safe = tray.slides().filter(slide => {
+    next = tray.after(slide)
+    not its.is_in(next) and not next.slides().any(reply => its.is_in(next.after(reply)))
+  })
+
+  if safe.is_empty() {
+    return "No slide keeps the computer's picture out of its reach."
+  }
+
+  expect safe.has(advised)
+  "The computer can't make its picture in reply."
+}
+
+test "what advice says of its slide is true" {
+  distances = Distances.new()
+  var said = Set<Text>()
+  for game in sample_turns(40, distances) {
+    // The search is slow, so this skips most of the turns in which nothing is at stake.
+    is_quiet = distances.to(game.human.picture, game.tray) > 1
+      and distances.to(game.computer.picture, game.tray) > 1
+    if is_quiet and game.slides_left < 60 { continue }
+
+    line = advice(game, distances)[0]
+    expect line[8..] == model_explanation(game, at(line[4..6]))
+    said.add(line[8..])
+  }
+
+  expect said.size >= 4
 }

@@ -25,6 +25,30 @@ test "options choose the game, and the end of input leaves it" with scenarios {
   })
 }
 
+test "the level is normal unless one is chosen, and the player goes first" with scenarios {
+  (option, level) = each(("", "normal"), ("--level normal", "normal"), ("--level hard", "hard"))
+  with_game(() => {
+    stdout = run_command("--seed 5 {option}").stdout
+    expect stdout.starts_with("Two Pictures, One Gap (level {level}, seed 5)\n")
+    expect not stdout.contains("The computer pushes")
+  })
+}
+
+test "the seed that a game prints replays it" with scenarios {
+  with_game(() => {
+    stdout = run_command("--second").stdout
+    seed = stdout.cut_text("seed ").1?.cut(')').0 else panic("no seed was printed")
+    expect run_command("--second --seed {seed}").stdout == stdout
+  })
+}
+
+test "a line that isn't UTF-8 is refused like any other" with scenarios {
+  with_game(() => {
+    result = run_command("--seed 1", input: [0xff, '\n'])
+    expect result.exit_code == 0 and result.stdout.contains("That isn't a tile or a command.")
+  })
+}
+
 test "a bad option exits with 2" with scenarios {
   arguments = each("--level expert", "--seed -1", "--seed x", "extra")
   with_game(() => { expect run_command(arguments).exit_code == 2 })
@@ -36,5 +60,13 @@ test "a terminal gets colors" with scenarios {
     process.type_text("quit\n")
     expect process.wait_for_exit(1s) == 0
     expect process.terminal_output().contains("\u{1b}[38;5;16")
+  })
+}
+
+test "NO_COLOR turns colors off, unless it's empty" with scenarios {
+  value = each("1", "")
+  with_game(() => {
+    result = run_command("NO_COLOR={value}", input: "quit\n", has_terminal: true)
+    expect result.exit_code == 0 and result.stdout.contains("\u{1b}[") == value.is_empty()
   })
 }

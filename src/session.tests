@@ -1,3 +1,6 @@
+import ./game { Hand }
+import ./tray { Tray }
+
 fn start(seed: u64, first: Player = :human) -> Session {
   var session = Session.new(seed, :easy, first, :plain)
   _ = session.take_output()
@@ -88,4 +91,99 @@ test "each turn's first hint is only a nudge, and hints don't change the game" {
   expect session.ask("hint") == advice
   expect session.ask("a1") == unaided.ask("a1")
   expect session.ask("hint")[0].starts_with("Your picture is ")
+}
+
+// All of a game but the pictures that are yet to be dealt.
+fn visible(game: Game) -> (Tray, Hand, Hand, Player, Int) {
+  (game.tray, game.human, game.computer, game.to_move, game.slides_left)
+}
+
+// What the player should be told of a slide. This makes it in a game of the test's own.
+fn tell_slide(edit game: Game, pushed: Cell, distances: Distances) -> List<Text> {
+  before = game
+  game.play(pushed, distances)
+  gap = before.tray.gap
+  way = if pushed % 5 == gap % 5 {
+    if gap < pushed { "up" } else { "down" }
+  } else {
+    if gap < pushed { "left" } else { "right" }
+  }
+
+  who = if before.to_move == :human { "You push" } else { "The computer pushes" }
+  var lines: List<Text> = ["{who} {grid.name(pushed)} {way}."]
+  for (picture, owner) in [
+    (before.human.picture, "Your"),
+    (before.computer.picture, "The computer's"),
+  ] {
+    if picture.is_in(game.tray) {
+      lines.append(view.draw_tray(game.tray, picture.cells_in(game.tray), :plain))
+      lines.push("{owner} picture is made!")
+    }
+  }
+
+  lines
+}
+
+test "each slide is told, with brackets around any picture that it made" {
+  var rng = random.new(3), made = Set<(Bool, Bool)>()
+  for seed in 0..100 {
+    var session = start(u64(seed))
+    var game = copy session.game
+    var computer_rng = copy session.computer_rng
+    distances = Distances.new()
+    while not session.is_over() {
+      before = game
+      slide = computer.choose(game, :easy, distances, edit rng)
+      var told = tell_slide(edit game, slide, distances)
+      made.add((game.human != before.human, game.computer != before.computer))
+      if game.outcome() is none {
+        reply = computer.choose(game, :easy, distances, edit computer_rng)
+        told.append(tell_slide(edit game, reply, distances))
+      }
+
+      if game.outcome() is none { told.append(view.draw_game(game, :plain)) }
+
+      lines = session.ask(grid.name(slide)).filter(line => line != "")
+      expect lines.first_items(told.size) == told
+      expect visible(session.game) == visible(game)
+    }
+  }
+
+  expect made.has((true, false)) and made.has((true, true))
+}
+
+type Aside = hint | short_hint | help | short_help | show | empty | junk | tile(Cell)
+type Asides = List<Aside> where it.size <= 8
+
+test "nothing but a legal slide changes the game, or the computer's reply" (
+  seed: u64,
+  asides: Asides,
+) {
+  first = each(Player.all)
+  var session = start(seed, first), undisturbed = start(seed, first)
+  tray = session.game.tray
+  for aside in asides {
+    line: Text = match aside {
+      :hint => "Hint"
+      :short_hint => "h"
+      :help => " help"
+      :short_help => "?"
+      :show => "SHOW"
+      :empty => ""
+      :junk => "a1 b1"
+      :tile(cell) => if tray.allows(cell) { continue } else { grid.name(cell) }
+    }
+
+    expect session.ask(line).last()?.starts_with("Your slide (30 turns left)") == true
+    expect visible(session.game) == visible(undisturbed.game)
+  }
+
+  slide = grid.name(tray.slides()[0])
+  expect session.ask(slide) == undisturbed.ask(slide)
+}
+
+test "a short command does what the long one does" {
+  (short, long) = each(("h", "hint"), ("?", "help"), ("", "show"), ("q", "quit"))
+  var one = start(1), other = start(1)
+  expect one.ask(short) == other.ask(long) and one.is_over() == (long == "quit")
 }

@@ -14,3 +14,9 @@ for level in easy normal hard; do
   # The same seed and the same slides give the same game.
   "$PROGRAM" --seed 1 --level $level < moves | cmp - game
 done
+
+# Input that can't be read, here a folder, ends the game with 1.
+code=0
+"$PROGRAM" < . > game 2> errors || code=$?
+test $code -eq 1
+grep -q '^one-gap: ' errors

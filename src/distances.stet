@@ -217,7 +217,6 @@ fn Distances.nearest_group(self, picture: Picture, tray: Tray, last_slide: Direc
   firsts = turned_cells(tray, picture.first, last_slide)
   var nearest = unreached
   for i, first in firsts {
-    invariant is_entry_or_unreached(nearest, self, picture, tray, last_slide)
     invariant is_lower_bound(nearest, self, gap, firsts[..i], corners, lasts)
 
     spec before_first = nearest
@@ -230,7 +229,6 @@ fn Distances.nearest_group(self, picture: Picture, tray: Tray, last_slide: Direc
       spec before_corner = nearest
 
       for k, last in lasts {
-        invariant is_entry_or_unreached(nearest, self, picture, tray, last_slide)
         invariant nearest <= before_corner
         invariant is_lower_bound(nearest, self, gap, [first], [corner], lasts[..k])
 
@@ -238,7 +236,6 @@ fn Distances.nearest_group(self, picture: Picture, tray: Tray, last_slide: Direc
         nearest = min(nearest, @slides[position.index()])
         spec group = position.group.map(cell => grid.turned_back(cell, last_slide))
         prove has_tiles(tray, group, picture)
-        prove @entry(tray.gap, group, last_slide) == @slides[position.index()]
       }
     }
   }
@@ -257,7 +254,6 @@ fn turned_cells(tray: Tray, pattern: Pattern, way: Direction) -> [Cell; tiles_pe
   var cells: [Cell; tiles_per_pattern] = [0; tiles_per_pattern], found = 0
   for cell in 0..cell_count {
     invariant found == tray.cells[..cell].count(tile => tile == pattern)
-    invariant found <= tiles_per_pattern
     invariant every seen in 0..cell {
       if tray.cells[seen] == pattern { cells[..found].has(grid.turned(seen, way)) }
     }
@@ -283,7 +279,6 @@ pub fn Distances.route(self, picture: Picture, start: Tray) -> List<Cell> {
   var route = List<Cell>(), tray = start
   for remaining in reverse 0..@to(picture, start) {
     invariant after_all(start, route) == tray and @to(picture, tray) == remaining
-    invariant route.size + remaining == @to(picture, start)
 
     proof distance_follows_slides(self, picture, tray)
 

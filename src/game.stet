@@ -149,7 +149,6 @@ fn deal(tray: Tray, taken: Picture?, distances: Distances, edit rng: random.Rng)
   prove every other: Picture {
     if other != taken and distances.to(other, tray) >= 2 { free.has(other) }
   } by {
-    prove deck.has(other)
     prove not other.is_in(tray)
   }
 

@@ -29,7 +29,7 @@ fn play(options: Options) {
   first: Player = if options.second { :computer } else { :human }
   var session = Session.new(seed, options.level, first, terminal_style())
   loop {
-    invariant session.awaits_player()
+    invariant session.awaits_player()  // Each line is read on the player's turn.
 
     for line in session.take_output() { Console.print(line) }
     if session.is_over() { return }

@@ -58,10 +58,6 @@ proof fn turning_keeps_placements(group: Group, up: Direction) {
   claim is_placement(group.map(cell => grid.turned(cell, up))) == is_placement(group)
 }
 
-proof fn turning_keeps_cells_apart(a: Cell, b: Cell, up: Direction) {
-  claim (grid.turned(a, up) == grid.turned(b, up)) == (a == b)
-}
-
 spec fn may_follow(last_slide: Direction, pushed: Cell, gap: Cell) -> Bool {
   grid.direction(pushed, gap) is some(way) and not way.is_opposite(last_slide)
 }
@@ -116,8 +112,6 @@ proof fn entry_is_right(distances: Distances, position: Position, up: Direction)
   prove turned.is_possible() == position.is_possible() by {
     prove every a: Cell {
       every b: Cell { (grid.turned(a, up) == grid.turned(b, up)) == (a == b) }
-    } by {
-      turning_keeps_cells_apart(a, b, up)
     }
   }
 
@@ -161,7 +155,6 @@ proof fn nearest_is_reached(distances: Distances, picture: Picture, tray: Tray, 
   corner = spare_tile(tray, picture.corner, first, first)
   last = spare_tile(tray, picture.last, first, corner)
   prove has_tiles(tray, Group { first, corner, last }, picture)
-  prove Position { gap: tray.gap, group: Group { first, corner, last } }.is_possible()
   prove every group: Group {
     if has_tiles(tray, group, picture) {
       (distances.entry(tray.gap, group, up) < unreached)
@@ -233,9 +226,6 @@ proof fn some_slide_gains_one(distances: Distances, picture: Picture, tray: Tray
         tray.allows(pushed)
           and distances.to(picture, tray.after(pushed)) <= distances.entry_after(position, pushed)
       }
-    } by {
-      prove tray.allows(pushed)
-      prove has_tiles(tray.after(pushed), position.after(pushed).group, picture)
     }
   }
 }
@@ -255,10 +245,6 @@ pub proof fn distance_follows_slides(distances: Distances, picture: Picture, tra
 
   one = tray.last_slide else :up
   other = tray.last_slide else :down
-  prove distance == min(
-    distances.nearest_group(picture, tray, one),
-    distances.nearest_group(picture, tray, other),
-  )
   nearest_is_reached(distances, picture, tray, one)
   nearest_is_reached(distances, picture, tray, other)
   prove every slide: Cell {

@@ -17,14 +17,8 @@ proof fn gap_breaks_three_placements(gap: Cell) {
   // Where the four placements of a small square that has the gap begin.
   at = 4 * (min(gap / side, side - 2) * (side - 1) + min(gap % side, side - 2))
   square = placements[at..at + 4]
-  prove Int(avoids(placements[at], gap))
-      + Int(avoids(placements[at + 1], gap))
-      + Int(avoids(placements[at + 2], gap))
-      + Int(avoids(placements[at + 3], gap))
-    == 1
   prove square.count(group => avoids(group, gap)) == 1
   prove placements == placements[..at] + square + placements[at + 4..]
-  prove placements.count(group => avoids(group, gap)) <= 61
 }
 
 spec fn avoids(group: Group, gap: Cell) -> Bool {

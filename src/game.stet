@@ -36,6 +36,7 @@ pub fn Game.new(take rng: random.Rng, first: Player, distances: Distances) -> Ga
   claim distances.to(result.human.picture, result.tray) == 2
   claim distances.to(result.computer.picture, result.tray) == 2
   claim result.human.score == 0 and result.computer.score == 0
+  claim result.tray.last_slide is none  // No slide is barred at the start.
   claim result.to_move == first and result.slides_left == slides_per_game
 
   tray = fair_tray(distances, edit rng)

@@ -50,24 +50,49 @@ If every slide were yours, b1 b5 would make your picture.
 Tiles are colored on a terminal, unless `NO_COLOR` is set.
 
 ## What's proved
-- The tray always holds six tiles of each pattern and exactly one gap.
-- No reply puts the tray back as it was before the previous slide, and there's always a legal slide.
-- The tray has enough tiles of each pattern for every picture.
-- At every level, the computer chooses a legal slide, and one that finishes its picture if any does.
-  Otherwise it neither finishes yours nor leaves it one slide away, if some slide avoids both.
+**The tray**
+- It always holds six tiles of each pattern and exactly one gap.
+- No reply puts it back as it was before the previous slide, and there's always a legal slide.
+- Any tile in the gap's row or column may be pushed, unless that goes back against the previous
+  slide.
+
+**Pictures and distances**
+- A picture is found just when its three tiles lie around a corner, turned any way but not mirrored.
+- From any tray, legal slides can make any picture, if nobody interferes.
+- A picture's distance is exactly the fewest legal slides that make it. The route that's worked out
+  for a hint is legal, is that short, and makes the picture.
+
+The last two rest on the distance table. The search that fills it isn't proved. Instead the build
+checks all of its entries, and stops if one is wrong. That check is proved.
+
+**The game**
 - The two pictures always differ, and nobody holds one that the tray already shows.
 - After a slide, a picture that has appeared scores one point and is replaced. A player whose
   picture hasn't appeared keeps it, and their score.
+- There's always a new picture to deal.
+- Both players start with no points, two slides from their pictures. A later picture is the nearest
+  free one that's two or more slides away, if there is one.
+- The game is over just when someone has 3 points or the slides run out, and the higher score wins.
 
-The last three rely on recognizing a picture in the tray, which is only tested, against a plain
-model.
+**The computer,** at every level
+- It makes a legal slide, and one that finishes its picture if any does. It finishes yours with the
+  same slide only if it can't finish its own without that.
+- Otherwise it neither finishes yours nor leaves it one slide away, if some slide avoids both. It
+  finishes yours only if every slide does.
+- The session makes only such slides for it, and asks for them at the level that the session began
+  with. A slide that you type is only ever made on your turn.
 
 ## What's only tested
-- Legal slides can bring any three tiles together into a picture. The test checks that the distance
-  table reaches all 303,600 positions of three tiles and the gap.
-- Distances agree with trying every sequence of up to four slides, and the search agrees with plain
-  minimax. Each level beats the one below it.
-- Which slides are legal, who wins, the hints, the drawing, and the dialogue that passes each
-  player's slide to the game.
+The proofs stop at the game's state, and say nothing about what's read or printed.
+- Reading options and commands, and that nothing but a legal slide changes the game.
+- The drawing, the messages, and which tiles get brackets when a picture is made.
+- That hints give the right player's distance and route, and say what's true of the advised slide.
+- Which of the slides that those rules allow the computer picks. The search agrees with plain
+  minimax up to five slides ahead, each level searches as far as it says, and each beats the one
+  below it.
+- That deals vary, and that a seed replays its game.
+- That a game starts at all: the tray is shuffled again until two pictures are two slides away, and
+  that loop isn't proved to end.
 
-That there's always a new picture to deal is checked at run time.
+Making a slide, dealing, and working out a distance or a route are proved never to panic. Elsewhere,
+indexes and arithmetic that the compiler can't show to be safe are checked at run time.

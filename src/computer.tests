@@ -1,6 +1,6 @@
 import ./game { Player }
 import ./picture { all_pictures }
-import ./samples { tray_in_play }
+import ./samples { game_after, tray_in_play }
 
 test "a picture that's one slide away is finished, and a threat is met if it can be" {
   level = each(Level.easy, :normal)
@@ -23,6 +23,18 @@ test "a picture that's one slide away is finished, and a threat is met if it can
   }
 
   expect finished > 30 and defended > 30
+}
+
+test "a slide that finishes the computer's picture also blocks the player's, if one can" {
+  level = each(Level.all)
+  distances = Distances.new()
+  var rng = random.new(7)
+  for _ in 0..20 {
+    var game = game_after(248, :human, "d4 c4 c5 d5 d1 a1 a4 a5 e5 e3 e1 d1 a1 a4 a5 e5 e4")
+    game.play(choose(game, level, distances, edit rng), distances)
+    expect game.human.score == 2 and game.computer.score == 2
+    expect distances.to(game.human.picture, game.tray) > 1
+  }
 }
 
 // The slides that are left after dropping those that fail `is_wanted`, unless they all do.

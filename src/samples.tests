@@ -1,5 +1,7 @@
 // Helpers that several modules' tests share.
 import random
+import ./distances { Distances }
+import ./game { Game, Player }
 import ./grid { Cell }
 import ./tray { Tray }
 
@@ -11,4 +13,13 @@ pub fn tray_in_play(seed: Int) -> Tray {
   tray = Tray.shuffled(edit rng)
   slides = tray.slides()
   tray.after(slides[rng.below(slides.size)])
+}
+
+// The game that `--seed` starts, after these slides by both players.
+pub fn game_after(seed: u64, first: Player, slides: Str) -> Game {
+  distances = Distances.new()
+  var game = Game.new(random.stream(seed, 0), first, distances)
+  for name in slides.words() { game.play(at(name), distances) }
+
+  game
 }

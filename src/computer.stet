@@ -59,9 +59,14 @@ spec fn holds_off_rival(turn: Turn, slide: Cell) -> Bool {
 // The slide is legal, and overlooks nothing that's one slide away.
 pub spec fn is_sound(turn: Turn, chosen: Cell) -> Bool {
   can_score = any slide: Cell { scores(turn, slide) }
+  can_score_and_hold_off = any slide: Cell { scores(turn, slide) and holds_off_rival(turn, slide) }
   can_score_alone = any slide: Cell { scores(turn, slide) and gives_rival_nothing(turn, slide) }
   can_hold_off = any slide: Cell { holds_off_rival(turn, slide) }
   can_give_nothing = any slide: Cell { gives_rival_nothing(turn, slide) }
+
+  if can_score_and_hold_off {
+    return scores(turn, chosen) and holds_off_rival(turn, chosen)
+  }
 
   if can_score_alone {
     return scores(turn, chosen) and gives_rival_nothing(turn, chosen)
@@ -71,6 +76,12 @@ pub spec fn is_sound(turn: Turn, chosen: Cell) -> Bool {
   if can_hold_off { return holds_off_rival(turn, chosen) }
   if can_give_nothing { return gives_rival_nothing(turn, chosen) }
   turn.tray.allows(chosen)
+}
+
+// A block is only ever passed up for a point that it wouldn't have scored.
+pub proof fn no_free_block_is_missed(turn: Turn, chosen: Cell, block: Cell) {
+  require is_sound(turn, chosen), holds_off_rival(turn, block)
+  claim holds_off_rival(turn, chosen) or (scores(turn, chosen) and not scores(turn, block))
 }
 
 // The legal slides that have the best effect.

@@ -49,9 +49,7 @@ fn model_soundest(turn: Turn) -> List<Cell> {
   sparing = preferring(scoring, slide => not turn.rival.is_in(tray.after(slide)))
   preferring(sparing, slide => {
     next = tray.after(slide)
-    turn.own.is_in(next)
-      or turn.rival.is_in(next)
-      or not next.slides().any(reply => turn.rival.is_in(next.after(reply)))
+    turn.rival.is_in(next) or not next.slides().any(reply => turn.rival.is_in(next.after(reply)))
   })
 }
 

@@ -13,7 +13,8 @@
 2. Nobody can undo the previous slide, and the player to move always has a slide to make.
 3. Every picture can be made from the tiles in the tray, by legal slides.
 4. If the computer can finish its picture in one slide, it does, at every level, and without
-   finishing mine too if it can.
+   finishing mine too if it can. If one of those slides also keeps my picture more than one slide
+   away, it makes such a slide.
 5. Otherwise it never finishes my picture, or leaves it one slide away, if it can avoid that. If it
    has to do one of those, it leaves my picture one slide away.
 6. The two pictures always differ, and nobody holds a picture that the tray already shows.

@@ -76,7 +76,8 @@ checks all of its entries, and stops if one is wrong. That check is proved.
 
 **The computer,** at every level
 - It makes a legal slide, and one that finishes its picture if any does. It finishes yours with the
-  same slide only if it can't finish its own without that.
+  same slide only if it can't finish its own without that. If it can finish its own and keep yours
+  more than one slide away, it does.
 - Otherwise it neither finishes yours nor leaves it one slide away, if some slide avoids both. It
   finishes yours only if every slide does.
 - The session makes only such slides for it, and asks for them at the level that the session began

@@ -15,12 +15,13 @@ pub table Level | depth: Int {
   hard          | 8
 }
 
-pub table Effect | rank: Int {
-  finishes_own   | 4
-  finishes_both  | 3
-  safe           | 2
-  opens_rival    | 1
-  finishes_rival | 0
+pub table Effect               | rank: Int {
+  finishes_own                 | 5
+  finishes_own_but_opens_rival | 4
+  finishes_both                | 3
+  safe                         | 2
+  opens_rival                  | 1
+  finishes_rival               | 0
 }
 
 pub fn is_one_slide_away(picture: Picture, tray: Tray) -> Bool {
@@ -31,16 +32,19 @@ pub fn is_one_slide_away(picture: Picture, tray: Tray) -> Bool {
 
 pub fn effect(turn: Turn, pushed: Cell) -> Effect {
   proved require turn.tray.allows(pushed)
-  claim (result is :finishes_own | :finishes_both) == scores(turn, pushed)
+  claim (result is :finishes_own | :finishes_own_but_opens_rival | :finishes_both)
+    == scores(turn, pushed)
   claim (result is :finishes_rival | :finishes_both) == not gives_rival_nothing(turn, pushed)
-  claim if not scores(turn, pushed) { (result == :safe) == holds_off_rival(turn, pushed) }
+  claim (result is :finishes_own | :safe) == holds_off_rival(turn, pushed)
 
   tray = turn.tray.after(pushed)
-  match (turn.own.is_in(tray), turn.rival.is_in(tray)) {
-    (true, false) => :finishes_own
-    (true, true) => :finishes_both
-    (false, true) => :finishes_rival
-    (false, false) => if is_one_slide_away(turn.rival, tray) { :opens_rival } else { :safe }
+  match (turn.own.is_in(tray), turn.rival.is_in(tray), is_one_slide_away(turn.rival, tray)) {
+    (true, false, false) => :finishes_own
+    (true, false, true) => :finishes_own_but_opens_rival
+    (true, true, _) => :finishes_both
+    (false, false, false) => :safe
+    (false, false, true) => :opens_rival
+    (false, true, _) => :finishes_rival
   }
 }
 

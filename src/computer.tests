@@ -71,6 +71,8 @@ test "the soundest slides are the ones that the rules ask for, with any two pict
     }
   }
 
+  expect choices.has((:finishes_own, :finishes_own_but_opens_rival))
+  expect choices.has((:finishes_own_but_opens_rival, :finishes_both))
   expect choices.has((:finishes_own, :finishes_both)) and choices.has((:finishes_both, :safe))
   expect choices.has((:safe, :opens_rival)) and choices.has((:opens_rival, :finishes_rival))
 }
@@ -130,4 +132,8 @@ fn lead(level: Level, opponent: Level, games: Int) -> Int {
 }
 
 test "normal beats easy" { expect lead(:normal, :easy, 40) >= 15 }
-test "hard beats normal" { expect lead(:hard, :normal, 10) >= 4 }
+
+test "hard beats normal" {
+  set_time_limit(120s)
+  expect lead(:hard, :normal, 40) >= 16
+}

@@ -32,9 +32,10 @@ pub fn advice(game: Game, distances: Distances) -> List<Text> {
 
 // The advised slide has the best effect there is, so a bad one means that no slide is safe.
 table explain(effect: Effect) -> Str {
-  :finishes_own   => "It makes your picture."
-  :finishes_both  => "It makes your picture, but the computer's too."
-  :safe           => "The computer can't make its picture in reply."
-  :opens_rival    => "No slide keeps the computer's picture out of its reach."
-  :finishes_rival => "Every slide makes the computer's picture."
+  :finishes_own                 => "It makes your picture."
+  :finishes_own_but_opens_rival => "It makes your picture, but the computer's is one slide away."
+  :finishes_both                => "It makes your picture, but the computer's too."
+  :safe                         => "The computer can't make its picture in reply."
+  :opens_rival                  => "No slide keeps the computer's picture out of its reach."
+  :finishes_rival               => "Every slide makes the computer's picture."
 }

@@ -71,6 +71,10 @@ fn model_explanation(game: Game, advised: Cell) -> Str {
   its = game.computer.picture
   if mine.is_in(tray.after(advised)) {
     if its.is_in(tray.after(advised)) { return "It makes your picture, but the computer's too." }
+    if computer.is_one_slide_away(its, tray.after(advised)) {
+      return "It makes your picture, but the computer's is one slide away."
+    }
+
     return "It makes your picture."
   }
 

@@ -1,5 +1,5 @@
 import ./grid { Cell }
-import ./samples { at }
+import ./samples { at, game_after }
 
 test "following the advice beats the easy computer, and its promises come true" {
   distances = Distances.new()
@@ -110,4 +110,24 @@ test "what advice says of its slide is true" {
   }
 
   expect said.size >= 4
+}
+
+test "advice warns of a route that makes the computer's picture first" {
+  game = game_after(1048, :computer, "e5 c5 a5 a3 e3")
+  expect game.computer.score == 2
+  expect advice(game, Distances.new())[1]
+    == "If every slide were yours, e2 b2 b1 would make the computer's picture on the way to yours."
+}
+
+test "advice on the last slide promises no slides after it" {
+  slides = """
+    a4 a5 c5 c3 c1 a1 a4 a5 b5 c5 d5 d1 e1 e3 e4 e5 a5 a1 e1 e4 e5 c5 c1 a1 a4 b4 d4 d3 a3 a5
+    c5 c4 c2 c1 e1 e3 e5 d5 a5 a3 a1 c1 d1 d5 e5 e3 e2 e1 d1 c1 a1 a4 a5 e5 e2 d2 a2 a4 a5
+    """
+  game = game_after(1192, :computer, slides)
+  expect game.slides_left == 1
+  expect advice(game, Distances.new()) == [
+    "Try b5. It's the last slide, and makes no picture.",
+    "Too few slides are left to make your picture.",
+  ]
 }

@@ -19,15 +19,14 @@ pub fn advice(game: Game, distances: Distances) -> List<Text> {
   slide = computer.choose(game, :hard, distances, edit rng)
   effect = computer.effect(Turn.new(game), slide)
   var lines: List<Text> = ["Try {grid.name(slide)}. {explain(effect)}"]
-
-  route = distances.route(game.human.picture, game.tray)
-  if route.size > 1 {
-    lines.push(
-      "If every slide were yours, {route.map(grid.name).join(" ")} would make your picture."
-    )
-  }
+  if distances.to(game.human.picture, game.tray) > 1 { lines.push(describe_route(game, distances)) }
 
   lines
+}
+
+fn describe_route(game: Game, distances: Distances) -> Text {
+  route = distances.route(game.human.picture, game.tray)
+  "If every slide were yours, {route.map(grid.name).join(" ")} would make your picture."
 }
 
 // The advised slide has the best effect there is, so a bad one means that no slide is safe.

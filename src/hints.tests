@@ -1,3 +1,4 @@
+import ./game { Player }
 import ./grid { Cell }
 import ./samples { at, game_after }
 
@@ -22,11 +23,11 @@ test "following the advice beats the easy computer, and its promises come true" 
   expect game.outcome() == :won(:human)
 }
 
-// The human's turns in some games between two easy players.
+// The human's turns in some games between two easy players, who take turns to start.
 fn sample_turns(games: Int, distances: Distances) -> List<Game> {
   var turns = List<Game>(), rng = random.new(5)
   for seed in 0..games {
-    var game = Game.new(random.new(seed), :human, distances)
+    var game = Game.new(random.new(seed), Player.all[seed % 2], distances)
     while game.outcome() is none {
       if game.to_move == :human { turns.push(game) }
       game.play(computer.choose(game, :easy, distances, edit rng), distances)
@@ -51,27 +52,57 @@ test "a nudge gives each player's own distance" {
   expect unequal > 20
 }
 
-test "advice names the hard computer's slide, and a shortest route to the player's picture" {
+test "advice names the hard computer's slide, and the route if that's longer" {
   distances = Distances.new()
   for game in sample_turns(2, distances) {
     lines = advice(game, distances)
     var rng = random.new(0)
     expect at(lines[0][4..6]) == computer.choose(game, :hard, distances, edit rng)
 
-    route = distances.route(game.human.picture, game.tray).map(grid.name)
-    told = "If every slide were yours, {route.join(" ")} would make your picture."
-    expect lines[1..] == if route.size == 1 { List<Text>() } else { [told] }
+    is_close = distances.to(game.human.picture, game.tray) == 1
+    expect lines[1..] == if is_close { List<Text>() } else { [describe_route(game, distances)] }
   }
 }
 
-// What's true of the advised slide, worked out from the tray alone.
+test "what advice says of its route comes true when the route is played" {
+  distances = Distances.new()
+  var too_long = 0, clear = 0, shared = 0
+  for start in sample_turns(40, distances) {
+    route = distances.route(start.human.picture, start.tray)
+    line = describe_route(start, distances)
+    if route.size > start.slides_left {
+      expect line == "Too few slides are left to make your picture."
+      too_long += 1
+      continue
+    }
+
+    var game = copy start
+    for slide in route {
+      if game.outcome() is none { game.play(slide, distances) }
+    }
+
+    opening = "If every slide were yours, {route.map(grid.name).join(" ")} would make"
+    if game.computer.score == start.computer.score {
+      expect line == "{opening} your picture." and game.human.score == start.human.score + 1
+      clear += 1
+    } else {
+      expect line == "{opening} the computer's picture on the way to yours."
+      shared += 1
+    }
+  }
+
+  expect too_long > 5 and clear > 100 and shared > 20
+}
+
+// What's true of the advised slide, worked out from the tray, the score and the clock.
 fn model_explanation(game: Game, advised: Cell) -> Str {
   tray = game.tray
   mine = game.human.picture
   its = game.computer.picture
   if mine.is_in(tray.after(advised)) {
     if its.is_in(tray.after(advised)) { return "It makes your picture, but the computer's too." }
-    if computer.is_one_slide_away(its, tray.after(advised)) {
+    has_reply = game.slides_left > 1 and game.human.score < 2
+    if has_reply and computer.is_one_slide_away(its, tray.after(advised)) {
       return "It makes your picture, but the computer's is one slide away."
     }
 
@@ -80,6 +111,11 @@ fn model_explanation(game: Game, advised: Cell) -> Str {
 
   if tray.slides().all(slide => its.is_in(tray.after(slide))) {
     return "Every slide makes the computer's picture."
+  }
+
+  if game.slides_left == 1 {
+    expect not its.is_in(tray.after(advised))
+    return "It's the last slide, and makes no picture."
   }
 
   safe = tray.slides().filter(slide => {
@@ -102,14 +138,14 @@ test "what advice says of its slide is true" {
     // The search is slow, so this skips most of the turns in which nothing is at stake.
     is_quiet = distances.to(game.human.picture, game.tray) > 1
       and distances.to(game.computer.picture, game.tray) > 1
-    if is_quiet and game.slides_left < 60 { continue }
+    if is_quiet and 1 < game.slides_left < 59 { continue }
 
     line = advice(game, distances)[0]
     expect line[8..] == model_explanation(game, at(line[4..6]))
     said.add(line[8..])
   }
 
-  expect said.size >= 4
+  expect said.size >= 6
 }
 
 test "advice warns of a route that makes the computer's picture first" {

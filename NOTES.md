@@ -27,6 +27,8 @@
 - A picture that appears in two places at once scores once.
 - The computer doesn't know which pictures will be dealt next.
 - Hints and refused lines cost no turn, and don't change how the computer plays.
+- A hint's route is a shortest one. The hint says so if it makes the computer's picture too, and
+  gives no route that's longer than the slides left in the game.
 - Commands ignore case and surrounding spaces. `h`, `?` and `q` are short for `hint`, `help` and
   `quit`, and an empty line is `show`.
 - The end of input leaves the game. The exit code is 0 whoever wins, 1 if input can't be read, and

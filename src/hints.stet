@@ -3,8 +3,10 @@ import random
 import ./computer { Effect }
 import ./distances { Distances }
 import ./game { Game }
-import ./grid
+import ./grid { Cell }
+import ./picture { Picture }
 import ./search { Turn }
+import ./tray { Tray }
 
 // Says how far away the pictures are, and leaves the slide to be found.
 pub fn nudge(game: Game, distances: Distances) -> List<Text> {
@@ -15,26 +17,57 @@ pub fn nudge(game: Game, distances: Distances) -> List<Text> {
 
 // Names the slide that the hard computer would make, and the shortest way to the picture.
 pub fn advice(game: Game, distances: Distances) -> List<Text> {
+  proved require game.outcome() is none
+
   var rng = random.new(0)  // Asking twice gives the same answer.
   slide = computer.choose(game, :hard, distances, edit rng)
   effect = computer.effect(Turn.new(game), slide)
-  var lines: List<Text> = ["Try {grid.name(slide)}. {explain(effect)}"]
+  ends_game = after(game, slide, distances).outcome() is not none
+  var lines: List<Text> = ["Try {grid.name(slide)}. {explain(effect, ends_game)}"]
   if distances.to(game.human.picture, game.tray) > 1 { lines.push(describe_route(game, distances)) }
 
   lines
 }
 
+fn after(take game: Game, slide: Cell, distances: Distances) -> Game {
+  proved require game.tray.allows(slide) and game.outcome() is none
+
+  game.play(slide, distances)
+  game
+}
+
+// A route knows nothing of the other picture or of the slides left, so this checks it against both.
 fn describe_route(game: Game, distances: Distances) -> Text {
   route = distances.route(game.human.picture, game.tray)
-  "If every slide were yours, {route.map(grid.name).join(" ")} would make your picture."
+  if route.size > game.slides_left { return "Too few slides are left to make your picture." }
+  made = if appears_along(route, game.computer.picture, game.tray) {
+    "the computer's picture on the way to yours"
+  } else {
+    "your picture"
+  }
+
+  "If every slide were yours, {route.map(grid.name).join(" ")} would make {made}."
+}
+
+fn appears_along(route: [Cell], picture: Picture, start: Tray) -> Bool {
+  var tray = start
+  for slide in route {
+    if not tray.allows(slide) { panic("a route's slides are legal") }
+    tray = tray.after(slide)
+    if picture.is_in(tray) { return true }
+  }
+
+  false
 }
 
 // The advised slide has the best effect there is, so a bad one means that no slide is safe.
-table explain(effect: Effect) -> Str {
-  :finishes_own                 => "It makes your picture."
-  :finishes_own_but_opens_rival => "It makes your picture, but the computer's is one slide away."
-  :finishes_both                => "It makes your picture, but the computer's too."
-  :safe                         => "The computer can't make its picture in reply."
-  :opens_rival                  => "No slide keeps the computer's picture out of its reach."
-  :finishes_rival               => "Every slide makes the computer's picture."
+table explain(effect: Effect, ends_game: Bool) -> Str {
+  :finishes_own                 | _     => "It makes your picture."
+  :finishes_own_but_opens_rival | true  => "It makes your picture."
+  :finishes_own_but_opens_rival | false => "It makes your picture, but the computer's is one slide away."
+  :finishes_both                | _     => "It makes your picture, but the computer's too."
+  :safe or :opens_rival         | true  => "It's the last slide, and makes no picture."
+  :safe                         | false => "The computer can't make its picture in reply."
+  :opens_rival                  | false => "No slide keeps the computer's picture out of its reach."
+  :finishes_rival               | _     => "Every slide makes the computer's picture."
 }

@@ -116,6 +116,8 @@ fn Session.slide(edit self, pushed: Cell) {
 }
 
 fn Session.say_hint(edit self) {
+  proved require @game.outcome() is none
+
   lines = if @was_nudged { hints.advice(@game, @distances) } else { hints.nudge(@game, @distances) }
   @output.append(lines)
   @was_nudged = true

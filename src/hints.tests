@@ -167,3 +167,15 @@ test "advice on the last slide promises no slides after it" {
     "Too few slides are left to make your picture.",
   ]
 }
+
+test "advice passes up a point that would let the computer win" {
+  (seed, slides) = each(
+    (u64(395), "e5 e2 e1 b1 a1 a2 a4 d4 e4 e1 b1"),  // The point comes with the computer's third.
+    (u64(419), "a2 e2 e1 b1 a1 a5 d5"),  // It leaves the computer's third one slide away.
+  )
+  distances = Distances.new()
+  var game = game_after(seed, :computer, slides)
+  expect game.computer.score == 2 and distances.to(game.human.picture, game.tray) == 1
+  game.play(at(advice(game, distances)[0][4..6]), distances)
+  expect game.outcome() is none and distances.to(game.computer.picture, game.tray) > 1
+}

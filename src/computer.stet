@@ -56,7 +56,7 @@ spec fn gives_rival_nothing(turn: Turn, slide: Cell) -> Bool {
   turn.tray.allows(slide) and not turn.rival.is_in(turn.tray.after(slide))
 }
 
-spec fn holds_off_rival(turn: Turn, slide: Cell) -> Bool {
+pub spec fn holds_off_rival(turn: Turn, slide: Cell) -> Bool {
   gives_rival_nothing(turn, slide) and not is_one_slide_away(turn.rival, turn.tray.after(slide))
 }
 

@@ -1,8 +1,8 @@
 // Help for the player who asks for it: first a nudge, and then a slide.
 import random
-import ./computer { Effect }
+import ./computer { Effect, holds_off_rival, is_sound }
 import ./distances { Distances }
-import ./game { Game }
+import ./game { Game, pictures_to_win }
 import ./grid { Cell }
 import ./picture { Picture }
 import ./search { Turn }
@@ -17,16 +17,44 @@ pub fn nudge(game: Game, distances: Distances) -> List<Text> {
 
 // Names the slide that the hard computer would make, and the shortest way to the picture.
 pub fn advice(game: Game, distances: Distances) -> List<Text> {
-  proved require game.outcome() is none
+  proved require game.outcome() is none and game.to_move == :human
 
-  var rng = random.new(0)  // Asking twice gives the same answer.
-  slide = computer.choose(game, :hard, distances, edit rng)
+  slide = advised_slide(game, distances)
   effect = computer.effect(Turn.new(game), slide)
   ends_game = after(game, slide, distances).outcome() is not none
   var lines: List<Text> = ["Try {grid.name(slide)}. {explain(effect, ends_game)}"]
   if distances.to(game.human.picture, game.tray) > 1 { lines.push(describe_route(game, distances)) }
 
   lines
+}
+
+fn advised_slide(game: Game, distances: Distances) -> Cell {
+  proved require game.outcome() is none and game.to_move == :human
+  claim game.tray.allows(result)
+  claim every block: Cell {
+    if holds_off_rival(Turn.new(game), block)
+        and game.computer.score == pictures_to_win - 1
+        and game.slides_left > 1 {
+      survives(after(game, result, distances), distances)
+    }
+  }
+
+  // Nothing else is a reason to pass up a point, and a winning one is never passed up.
+  claim is_sound(Turn.new(game), result)
+    or game.human.score < game.computer.score == pictures_to_win - 1
+
+  var rng = random.new(0)  // Asking twice gives the same answer.
+  computer.choose(game, :hard, distances, edit rng)
+}
+
+// The computer hasn't won, and no reply gives it a winning score.
+spec fn survives(game: Game, distances: Distances) -> Bool {
+  if game.outcome() is some(outcome) { return outcome != :won(:computer) }
+  every reply: Cell {
+    if game.tray.allows(reply) {
+      after(game, reply, distances).computer.score < pictures_to_win
+    }
+  }
 }
 
 fn after(take game: Game, slide: Cell, distances: Distances) -> Game {

@@ -116,7 +116,7 @@ fn Session.slide(edit self, pushed: Cell) {
 }
 
 fn Session.say_hint(edit self) {
-  proved require @game.outcome() is none
+  proved require @game.outcome() is none and @game.to_move == :human
 
   lines = if @was_nudged { hints.advice(@game, @distances) } else { hints.nudge(@game, @distances) }
   @output.append(lines)

@@ -19,6 +19,8 @@
    has to do one of those, it leaves my picture one slide away.
 6. The two pictures always differ, and nobody holds a picture that the tray already shows.
 7. I score exactly when my picture appears, whoever made the slide.
+8. A hint never advises a slide that gives the computer its winning picture, at once or in reply,
+   if some slide blocks it. On the last slide there's no reply, so it takes any point.
 
 ## Other rules
 - Both players start two slides from their pictures. A later picture is also two slides away, or the

@@ -83,11 +83,18 @@ checks all of its entries, and stops if one is wrong. That check is proved.
 - The session makes only such slides for it, and asks for them at the level that the session began
   with. A slide that you type is only ever made on your turn.
 
+**Hints**
+- When the computer needs one more picture and some slide blocks it, the advised slide doesn't let it
+  win, at once or in reply. This leaves out the game's last slide, which has no reply.
+- Unless you're behind and the computer needs one more picture, the advised slide follows the same
+  rules as the computer's.
+
 ## What's only tested
 The proofs stop at the game's state, and say nothing about what's read or printed.
 - Reading options and commands, and that nothing but a legal slide changes the game.
 - The drawing, the messages, and which tiles get brackets when a picture is made.
-- That hints give the right player's distance and route, and say what's true of the advised slide.
+- That hints give the right player's distance and route, and say what's true of that route and of
+  the advised slide.
 - Which of the slides that those rules allow the computer picks. The search agrees with plain
   minimax up to five slides ahead, each level searches as far as it says, and each beats the one
   below it.

@@ -3,7 +3,7 @@
 import random
 import ./distances { Distances }
 import ./game { Game }
-import ./grid { Cell }
+import ./grid { Cell, cell_count }
 import ./picture { Picture }
 import ./search { Turn }
 import ./tray { Tray }
@@ -119,13 +119,38 @@ fn soundest_slides(turn: Turn) -> List<Cell> {
   soundest
 }
 
+// The legal slides that keep the rival's picture more than one slide away.
+pub fn blocking_slides(turn: Turn) -> List<Cell> {
+  claim every slide: Cell { result.has(slide) == holds_off_rival(turn, slide) }
+
+  var blocks = List<Cell>()
+  for slide in 0..cell_count {
+    invariant every seen: Cell {
+      blocks.has(seen) == (seen < slide and holds_off_rival(turn, seen))
+    }
+
+    if turn.tray.allows(slide) and effect(turn, slide) is :finishes_own | :safe {
+      blocks.push(slide)
+    }
+  }
+
+  blocks
+}
+
 // Ties are broken at random, so that play doesn't go in circles.
 pub fn choose(game: Game, level: Level, distances: Distances, edit rng: random.Rng) -> Cell {
   claim is_sound(Turn.new(game), result)
 
-  turn = Turn.new(game)
-  var slides = soundest_slides(turn)
+  var slides = soundest_slides(Turn.new(game))
   rng.shuffle(edit slides)
+  best_by_search(slides, game, level, distances)
+}
+
+pub fn best_by_search(slides: [Cell], game: Game, level: Level, distances: Distances) -> Cell {
+  proved require slides.size > 0 and every slide in slides { game.tray.allows(slide) }
+  claim slides.has(result)
+
+  turn = Turn.new(game)
   depth = min(level.depth, game.slides_left)
   if depth == 0 { return slides[0] }
   slides.max_by(slide => search.value(turn, slide, depth, distances))

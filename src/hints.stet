@@ -15,7 +15,7 @@ pub fn nudge(game: Game, distances: Distances) -> List<Text> {
   ["Your picture is {own} away, and the computer's is {rival}.", "Type hint again for a slide."]
 }
 
-// Names the slide that the hard computer would make, and the shortest way to the picture.
+// Names a slide, and the shortest way to the picture.
 pub fn advice(game: Game, distances: Distances) -> List<Text> {
   proved require game.outcome() is none and game.to_move == :human
 
@@ -23,11 +23,16 @@ pub fn advice(game: Game, distances: Distances) -> List<Text> {
   effect = computer.effect(Turn.new(game), slide)
   ends_game = after(game, slide, distances).outcome() is not none
   var lines: List<Text> = ["Try {grid.name(slide)}. {explain(effect, ends_game)}"]
-  if distances.to(game.human.picture, game.tray) > 1 { lines.push(describe_route(game, distances)) }
+  if distances.to(game.human.picture, game.tray) > 1 {
+    lines.push(describe_route(game, distances))
+  } else if effect == :safe {
+    lines.push("Making your picture now would hand the computer its winning one.")
+  }
 
   lines
 }
 
+// The slide that the hard computer would make, unless that loses the game for the sake of a point.
 fn advised_slide(game: Game, distances: Distances) -> Cell {
   proved require game.outcome() is none and game.to_move == :human
   claim game.tray.allows(result)
@@ -44,7 +49,26 @@ fn advised_slide(game: Game, distances: Distances) -> Cell {
     or game.human.score < game.computer.score == pictures_to_win - 1
 
   var rng = random.new(0)  // Asking twice gives the same answer.
-  computer.choose(game, :hard, distances, edit rng)
+  slide = computer.choose(game, :hard, distances, edit rng)
+  turn = Turn.new(game)
+  blocks = computer.blocking_slides(turn)
+  is_costly = computer.effect(turn, slide) is :finishes_own_but_opens_rival | :finishes_both
+  advised = if is_costly and must_block(game) and not blocks.is_empty() {
+    computer.best_by_search(blocks, game, :hard, distances)
+  } else {
+    slide
+  }
+
+  proof blocking_or_winning_survives(game, advised, distances)
+  advised
+}
+
+// The computer's next point would win, even if the player scored first. On the last slide, though,
+// a point is the only way to catch up.
+fn must_block(game: Game) -> Bool {
+  game.computer.score == pictures_to_win - 1
+    and game.human.score < game.computer.score
+    and game.slides_left > 1
 }
 
 // The computer hasn't won, and no reply gives it a winning score.
@@ -54,6 +78,18 @@ spec fn survives(game: Game, distances: Distances) -> Bool {
     if game.tray.allows(reply) {
       after(game, reply, distances).computer.score < pictures_to_win
     }
+  }
+}
+
+proof fn blocking_or_winning_survives(game: Game, slide: Cell, distances: Distances) {
+  require game.tray.allows(slide), game.outcome() is none, game.to_move == :human
+  claim if game.slides_left > 1 and holds_off_rival(Turn.new(game), slide) {
+    survives(after(game, slide, distances), distances)
+  }
+
+  claim if game.human.score == pictures_to_win - 1
+      and game.human.picture.is_in(game.tray.after(slide)) {
+    survives(after(game, slide, distances), distances)
   }
 }
 
@@ -88,7 +124,7 @@ fn appears_along(route: [Cell], picture: Picture, start: Tray) -> Bool {
   false
 }
 
-// The advised slide has the best effect there is, so a bad one means that no slide is safe.
+// A slide that helps only the computer is advised only when no slide is safe.
 table explain(effect: Effect, ends_game: Bool) -> Str {
   :finishes_own                 | _     => "It makes your picture."
   :finishes_own_but_opens_rival | true  => "It makes your picture."

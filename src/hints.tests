@@ -52,6 +52,7 @@ test "a nudge gives each player's own distance" {
   expect unequal > 20
 }
 
+// These games have no turn in which the advice has to pass up a point.
 test "advice names the hard computer's slide, and the route if that's longer" {
   distances = Distances.new()
   for game in sample_turns(2, distances) {
@@ -176,6 +177,8 @@ test "advice passes up a point that would let the computer win" {
   distances = Distances.new()
   var game = game_after(seed, :computer, slides)
   expect game.computer.score == 2 and distances.to(game.human.picture, game.tray) == 1
-  game.play(at(advice(game, distances)[0][4..6]), distances)
+  lines = advice(game, distances)
+  expect lines[1..] == ["Making your picture now would hand the computer its winning one."]
+  game.play(at(lines[0][4..6]), distances)
   expect game.outcome() is none and distances.to(game.computer.picture, game.tray) > 1
 }

@@ -222,6 +222,7 @@ fn Distances.nearest_group(self, picture: Picture, tray: Tray, last_slide: Direc
     spec before_first = nearest
 
     for j, corner in corners {
+      // The answer so far belongs to some real group, so it's never too small.
       invariant is_entry_or_unreached(nearest, self, picture, tray, last_slide)
       invariant nearest <= before_first
       invariant is_lower_bound(nearest, self, gap, [first], corners[..j], lasts)

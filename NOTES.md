@@ -6,7 +6,10 @@
   In trial games that banned only the exact reverse, players spoiled nearly every threat by a
   partial undo, and finished under half as many pictures.
 - **Whose one-move completion does the computer never overlook?** Both players' (rules 4 and 5).
-  When they conflict, its own comes first, even if that slide also finishes your winning picture.
+  When they conflict, its own comes first, even if that slide finishes your winning picture or
+  leaves it one slide away. That gives away about 1 trial game in 120 that a block would have kept
+  going. For an example, play `d2 e1 a3 e3 e1 a1 a4 b2` with `--seed 864 --level easy`. It could
+  block there, as hints do (rule 8), but then it would pass up a one-move completion of its own.
 
 ## Rules that always hold
 1. The tray always holds the same tiles and exactly one gap.

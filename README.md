@@ -60,7 +60,7 @@ Tiles are colored on a terminal, unless `NO_COLOR` is set.
 - A picture is found just when its three tiles lie around a corner, turned any way but not mirrored.
 - From any tray, legal slides can make any picture, if nobody interferes.
 - A picture's distance is exactly the fewest legal slides that make it. The route that's worked out
-  for a hint is legal, is that short, and makes the picture.
+  for a hint is legal, is that short, and makes the picture, if the game doesn't end first.
 
 The last two rest on the distance table. The search that fills it isn't proved. Instead the build
 checks all of its entries, and stops if one is wrong. That check is proved.
@@ -84,8 +84,8 @@ checks all of its entries, and stops if one is wrong. That check is proved.
   with. A slide that you type is only ever made on your turn.
 
 **Hints**
-- When the computer needs one more picture and some slide blocks it, the advised slide doesn't let it
-  win, at once or in reply. This leaves out the game's last slide, which has no reply.
+- When the computer needs one more picture and some slide blocks it, the advised slide doesn't let
+  it win with that picture, at once or in reply. This leaves out the game's last slide.
 - Unless you're behind and the computer needs one more picture, the advised slide follows the same
   rules as the computer's.
 
@@ -95,9 +95,9 @@ The proofs stop at the game's state, and say nothing about what's read or printe
 - The drawing, the messages, and which tiles get brackets when a picture is made.
 - That hints give the right player's distance and route, and say what's true of that route and of
   the advised slide.
-- Which of the slides that those rules allow the computer picks. The search agrees with plain
-  minimax up to five slides ahead, each level searches as far as it says, and each beats the one
-  below it.
+- Which of the slides that those rules allow the computer or a hint picks. The search agrees with
+  plain minimax up to five slides ahead, each level searches as far as it says, and each beats the
+  one below it.
 - That deals vary, and that a seed replays its game.
 - That a game starts at all: the tray is shuffled again until two pictures are two slides away, and
   that loop isn't proved to end.

@@ -86,8 +86,8 @@ checks all of its entries, and stops if one is wrong. That check is proved.
 **Hints**
 - When the computer needs one more picture and some slide blocks it, the advised slide doesn't let
   it win with that picture, at once or in reply. This leaves out the game's last slide.
-- Unless you're behind and the computer needs one more picture, the advised slide follows the same
-  rules as the computer's.
+- Otherwise the advised slide follows the same rules as the computer's. It passes up a point only
+  for such a block, when you're behind and no slide both scores and blocks.
 
 ## What's only tested
 The proofs stop at the game's state, and say nothing about what's read or printed.

@@ -48,7 +48,7 @@ pub fn effect(turn: Turn, pushed: Cell) -> Effect {
   }
 }
 
-spec fn scores(turn: Turn, slide: Cell) -> Bool {
+pub spec fn scores(turn: Turn, slide: Cell) -> Bool {
   turn.tray.allows(slide) and turn.own.is_in(turn.tray.after(slide))
 }
 

@@ -1,6 +1,6 @@
 // Help for the player who asks for it: first a nudge, and then a slide.
 import random
-import ./computer { Effect, holds_off_rival, is_sound }
+import ./computer { Effect, holds_off_rival, is_sound, scores }
 import ./distances { Distances }
 import ./game { Game, pictures_to_win }
 import ./grid { Cell }
@@ -44,9 +44,14 @@ fn advised_slide(game: Game, distances: Distances) -> Cell {
     }
   }
 
-  // Nothing else is a reason to pass up a point, and a winning one is never passed up.
+  // A point is only passed up for a block that has to be made, and that no scoring slide makes.
   claim is_sound(Turn.new(game), result)
-    or game.human.score < game.computer.score == pictures_to_win - 1
+    or (game.human.score < game.computer.score == pictures_to_win - 1
+      and game.slides_left > 1
+      and holds_off_rival(Turn.new(game), result)
+      and every other: Cell {
+        not (scores(Turn.new(game), other) and holds_off_rival(Turn.new(game), other))
+      })
 
   var rng = random.new(0)  // Asking twice gives the same answer.
   slide = computer.choose(game, :hard, distances, edit rng)

@@ -36,8 +36,10 @@ If every slide were yours, b1 b5 would make your picture.
 - A picture counts anywhere in the tray, turned any way but not mirrored. It scores for its owner,
   no matter who slid, and is replaced by a new one.
 - The first to make 3 pictures wins, or else whoever is ahead after 30 turns each.
-- `hint` says how far away both pictures are, and a second `hint` suggests a slide. The other
-  commands are `show`, `help` and `quit`.
+- `hint` says how far away both pictures are, and a second `hint` suggests a slide.
+- `try c2 a2` shows where slides would lead, yours and the computer's alternately. It stops at the
+  first that makes a picture or is the game's last.
+- The other commands are `show`, `help` and `quit`.
 
 | Option | Effect |
 |-|-|

@@ -1,12 +1,13 @@
 // The conversation with the player: a line goes in, and the lines of the reply come out.
 import random
+import ./command { Command, read_slide, unknown_message }
 import ./computer { Level, is_sound }
 import ./distances { Distances }
 import ./game { Game, Outcome, Player, pictures_to_win, slides_per_game }
 import ./grid { Cell }
 import ./hints
 import ./search { Turn }
-import ./tray { Refusal }
+import ./trial
 import ./view { Style }
 
 pub type Session {
@@ -47,28 +48,24 @@ pub fn Session.respond(edit self, line: Str) {
   proved require @awaits_player()
   claim @awaits_player() and @level == old @level
 
-  command = line.trim().lower_ascii()
-  match command {
-    "quit" | "q" => @has_quit = true
-    "help" | "?" => @say_help()
-    "hint" | "h" => @say_hint()
-    "show" | "" => @say_position()
-    else => return @try_slide(command)
+  match Command.parse(line) {
+    :quit => @has_quit = true
+    :help => @say_help()
+    :hint => @say_hint()
+    :show => @say_position()
+    :imagine(words) => @say_trial(words)
+    :slide(word) => return @play_turn(word)
+    :unknown => @say(unknown_message)
   }
 
   if @has_quit { @say("You left the game. The score is {@score()}.") } else { @prompt() }
 }
 
-fn Session.try_slide(edit self, command: Str) {
+fn Session.play_turn(edit self, word: Str) {
   proved require @game.outcome() is none and @game.to_move == :human
 
-  pushed = grid.from_name(command) else {
-    @say("That isn't a tile or a command. Name a tile, as in c2, or type help.")
-    return @prompt()
-  }
-
-  if @game.tray.refusal(pushed) is some(refusal) {
-    @say("You can't push {command}: {reason(refusal)}.")
+  pushed = read_slide(word, @game.tray) catch refused {
+    @say(refused.message)
     return @prompt()
   }
 
@@ -123,6 +120,11 @@ fn Session.say_hint(edit self) {
   @was_nudged = true
 }
 
+fn Session.say_trial(edit self, words: Str) {
+  lines = trial.describe(@game, words, @style) catch refused { return @say(refused.message) }
+  @output.append(lines)
+}
+
 fn Session.say_help(edit self) {
   @say_apart([
     "Make your picture appear anywhere in the tray, turned any way but not mirrored.",
@@ -132,6 +134,7 @@ fn Session.say_help(edit self) {
     "  c2     push that tile, and those in front of it, into the gap",
     "         (but never back against the previous slide)",
     "  hint   say how far the pictures are, and the second time, suggest a slide",
+    "  try    show where slides would lead, as in try c2 c5",
     "  show   draw the tray again",
     "  help   print these rules",
     "  quit   leave the game",
@@ -142,7 +145,7 @@ fn Session.say_position(edit self) { @say_apart(view.draw_game(@game, @style)) }
 
 fn Session.prompt(edit self) {
   turns = @game.slides_left.ceil_div(2).with_noun("turn", "turns")
-  @say("Your slide ({turns} left): {@game.tray.slides().map(grid.name).sorted().join(" ")}")
+  @say("Your slide ({turns} left): {view.list_slides(@game.tray.slides())}")
 }
 
 fn Session.score(self) -> Text { "you {@game.human.score}, computer {@game.computer.score}" }
@@ -153,12 +156,6 @@ fn Session.say_apart(edit self, take lines: List<Text>) {
   if @output.last() != "" { @say("") }
   @output.append(lines)
   @say("")
-}
-
-table reason(refusal: Refusal) -> Str {
-  :is_gap      => "that's the gap"
-  :not_in_line => "it isn't in the gap's row or column"
-  :pushes_back => "that would go back against the previous slide"
 }
 
 table verdict(outcome: Outcome) -> Str {

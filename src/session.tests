@@ -152,7 +152,17 @@ test "each slide is told, with brackets around any picture that it made" {
   expect made.has((true, false)) and made.has((true, true))
 }
 
-type Aside = hint | short_hint | help | short_help | show | empty | junk | tile(Cell)
+type Aside =
+  | hint
+  | short_hint
+  | help
+  | short_help
+  | show
+  | empty
+  | junk
+  | tile(Cell)
+  | trial(Cell, Cell)
+
 type Asides = List<Aside> where it.size <= 8
 
 test "nothing but a legal slide changes the game, or the computer's reply" (
@@ -172,6 +182,7 @@ test "nothing but a legal slide changes the game, or the computer's reply" (
       :empty => ""
       :junk => "a1 b1"
       :tile(cell) => if tray.allows(cell) { continue } else { grid.name(cell) }
+      :trial(mine, its) => "try {grid.name(mine)} {grid.name(its)}"
     }
 
     expect session.ask(line).last()?.starts_with("Your slide (30 turns left)") == true
@@ -186,4 +197,17 @@ test "a short command does what the long one does" {
   (short, long) = each(("h", "hint"), ("?", "help"), ("", "show"), ("q", "quit"))
   var one = start(1), other = start(1)
   expect one.ask(short) == other.ask(long) and one.is_over() == (long == "quit")
+}
+
+test "a try that reaches an illegal slide prints only its refusal" {
+  var session = start(1)
+  for (line, reply) in [
+    ("try c3 c1", "You can't push c1: that would go back against the previous slide."),
+    ("try c3 C3 c4", "You can't push c3: that's the gap."),
+    ("try c3 a1", "You can't push a1: it isn't in the gap's row or column."),
+    ("try c3 quit", "That isn't a tile or a command. Name a tile, as in c2, or type help."),
+    ("try", "That isn't a tile or a command. Name a tile, as in c2, or type help."),
+  ] {
+    expect session.ask(line) == [reply, first_prompt]
+  }
 }

@@ -66,6 +66,8 @@ fn draw_picture(picture: Picture, style: Style) -> List<Text> {
   [top, bottom]
 }
 
+pub fn list_slides(slides: [Cell]) -> Text { slides.map(grid.name).sorted().join(" ") }
+
 pub table possessive(player: Player) -> Str {
   :human    => "Your"
   :computer => "The computer's"

@@ -39,6 +39,8 @@ If every slide were yours, b1 b5 would make your picture.
 - `hint` says how far away both pictures are, and a second `hint` suggests a slide.
 - `try c2 a2` shows where slides would lead, yours and the computer's alternately. It stops at the
   first that makes a picture or is the game's last.
+- `back` takes back your last turn and the computer's reply, and `back 3` takes back three. The same
+  slides then get the same replies and the same pictures.
 - The other commands are `show`, `help` and `quit`.
 
 | Option | Effect |

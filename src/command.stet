@@ -4,8 +4,18 @@ import ./tray { Refusal, Tray }
 
 pub const unknown_message = "That isn't a tile or a command. Name a tile, as in c2, or type help."
 
+pub type TurnCount = Int where it >= 1
+
 // A slide's words aren't checked here, since that takes a tray.
-pub type Command = quit | help | hint | show | imagine(words: Text) | slide(word: Text) | unknown
+pub type Command =
+  | quit
+  | help
+  | hint
+  | show
+  | imagine(words: Text)
+  | back(turns: TurnCount)
+  | slide(word: Text)
+  | unknown
 
 pub fn Command.parse(line: Str) -> Command {
   text = line.trim().lower_ascii()
@@ -17,10 +27,15 @@ pub fn Command.parse(line: Str) -> Command {
     ("hint" | "h", "") => :hint
     ("show" | "", "") => :show
     ("try", _) => if rest.is_empty() { :unknown } else { :imagine(rest) }
+    ("back", "") => :back(1)
+    ("back", _) => if parse_count(rest) is some(turns) { :back(turns) } else { :unknown }
     (_, "") => :slide(verb)
     else => :unknown
   }
 }
+
+// A number that's too large to hold is still a count, and more turns than any game has.
+fn parse_count(digits: Str) -> TurnCount? { TurnCount.of(try digits.parse_size_clamped()) }
 
 pub data Refused { message: Text }
 

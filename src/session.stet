@@ -1,6 +1,6 @@
 // The conversation with the player: a line goes in, and the lines of the reply come out.
 import random
-import ./command { Command, read_slide, unknown_message }
+import ./command { Command, TurnCount, read_slide, unknown_message }
 import ./computer { Level, is_sound }
 import ./distances { Distances }
 import ./game { Game, Outcome, Player, pictures_to_win, slides_per_game }
@@ -16,10 +16,16 @@ pub type Session {
   style: Style,
   distances: Distances,
   computer_rng: random.Rng,
+  history: List<Checkpoint> = [],  // There's one for each of the player's turns that still stands.
+  turns_taken_back: Int = 0,
   was_nudged: Bool = false,  // The player has had a hint in this turn.
   has_quit: Bool = false,
   output: List<Text> = [],
 }
+
+// All that decides how play goes on, as it was before one of the player's turns. The game holds the
+// random numbers for later deals.
+data Checkpoint { game: Game, computer_rng: random.Rng }
 
 pub fn Session.new(seed: u64, level: Level, first: Player, style: Style) -> Session {
   claim result.level == level and result.awaits_player()
@@ -54,11 +60,12 @@ pub fn Session.respond(edit self, line: Str) {
     :hint => @say_hint()
     :show => @say_position()
     :imagine(words) => @say_trial(words)
+    :back(turns) => @go_back(turns)
     :slide(word) => return @play_turn(word)
     :unknown => @say(unknown_message)
   }
 
-  if @has_quit { @say("You left the game. The score is {@score()}.") } else { @prompt() }
+  if @has_quit { @say("You left the game. {@summary()}") } else { @prompt() }
 }
 
 fn Session.play_turn(edit self, word: Str) {
@@ -69,8 +76,22 @@ fn Session.play_turn(edit self, word: Str) {
     return @prompt()
   }
 
+  @history.push(Checkpoint { game: @game, computer_rng: @computer_rng })
   @slide(pushed)
   @advance()
+}
+
+fn Session.go_back(edit self, turns: TurnCount) {
+  if turns > @history.size { return @say("You can't go back that far.") }
+
+  kept = @history.size - turns
+  @game = @history[kept].game
+  @computer_rng = @history[kept].computer_rng
+  @history.truncate(kept)
+  @turns_taken_back += turns
+  @was_nudged = false
+  @say("Took back {turns.with_noun("turn", "turns")}.")
+  @say_position()
 }
 
 // Lets the computer move if it's its turn, and then asks for a slide or ends the game.
@@ -85,7 +106,7 @@ fn Session.advance(edit self) {
 
   if @game.outcome() is some(outcome) {
     if @game.slides_left == 0 { @say("That was the last slide.") }
-    @say("{verdict(outcome)} The score is {@score()}.")
+    @say("{verdict(outcome)} {@summary()}")
   } else {
     @say_position()
     @prompt()
@@ -135,6 +156,7 @@ fn Session.say_help(edit self) {
     "         (but never back against the previous slide)",
     "  hint   say how far the pictures are, and the second time, suggest a slide",
     "  try    show where slides would lead, as in try c2 c5",
+    "  back   take back your last turn, or several, as in back 3",
     "  show   draw the tray again",
     "  help   print these rules",
     "  quit   leave the game",
@@ -148,7 +170,10 @@ fn Session.prompt(edit self) {
   @say("Your slide ({turns} left): {view.list_slides(@game.tray.slides())}")
 }
 
-fn Session.score(self) -> Text { "you {@game.human.score}, computer {@game.computer.score}" }
+fn Session.summary(self) -> Text {
+  score = "The score is you {@game.human.score}, computer {@game.computer.score}."
+  if @turns_taken_back == 0 { score } else { "{score} Turns taken back: {@turns_taken_back}." }
+}
 
 fn Session.say(edit self, take line: Text) { @output.push(line) }
 

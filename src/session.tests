@@ -211,3 +211,43 @@ test "a try that reaches an illegal slide prints only its refusal" {
     expect session.ask(line) == [reply, first_prompt]
   }
 }
+
+test "going back draws the earlier position, and bars what was barred there" {
+  var session = start(1)
+  _ = session.ask("a1")
+  position = session.ask("show")
+  _ = session.ask(grid.name(session.game.tray.slides()[0]))
+  expect session.ask("back") == ["Took back 1 turn."] + position
+  expect session.ask("a1")[0] == "You can't push a1: that would go back against the previous slide."
+}
+
+test "going back restarts the hints, unless it's refused" {
+  var session = start(1)
+  nudge = session.ask("hint")
+  _ = session.ask("a1")
+  _ = session.ask("hint")
+  expect session.ask("back 2")[0] == "You can't go back that far."
+  expect session.ask("back {"9".repeat(40)}")[0] == "You can't go back that far."
+  expect session.ask("hint")[0].starts_with("Try ")
+  _ = session.ask("back")
+  expect session.ask("hint") == nudge
+}
+
+test "the computer's opening slide can't be taken back" {
+  var session = start(1, :computer)
+  position = session.ask("show")
+  expect session.ask("back")[0] == "You can't go back that far."
+  expect session.ask("show") == position
+}
+
+test "leaving gives the total of turns taken back" {
+  var session = start(1)
+  for turns in [2, 1] {
+    for _ in 0..turns { _ = session.ask(grid.name(session.game.tray.slides()[0])) }
+    _ = session.ask("back 5")
+    _ = session.ask("back {turns}")
+  }
+
+  expect session.ask("quit")
+    == ["You left the game. The score is you 0, computer 0. Turns taken back: 3."]
+}

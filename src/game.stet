@@ -106,6 +106,14 @@ pub fn Game.play(edit self, pushed: Cell, distances: Distances) {
   @slides_left -= 1
 }
 
+pub fn Game.after(self, pushed: Cell, distances: Distances) -> Game {
+  proved require @tray.allows(pushed) and @outcome() is none
+
+  var next = self
+  next.play(pushed, distances)
+  next
+}
+
 // A picture that has appeared scores one point and is replaced. Any other is kept.
 spec fn is_settled(before: Hand, now: Hand, tray: Tray) -> Bool {
   if before.picture.is_in(tray) {

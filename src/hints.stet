@@ -21,7 +21,7 @@ pub fn advice(game: Game, distances: Distances) -> List<Text> {
 
   slide = advised_slide(game, distances)
   effect = computer.effect(Turn.new(game), slide)
-  ends_game = after(game, slide, distances).outcome() is not none
+  ends_game = game.after(slide, distances).outcome() is not none
   var lines: List<Text> = ["Try {grid.name(slide)}. {explain(effect, ends_game)}"]
   if distances.to(game.human.picture, game.tray) > 1 {
     lines.push(describe_route(game, distances))
@@ -40,7 +40,7 @@ fn advised_slide(game: Game, distances: Distances) -> Cell {
     if holds_off_rival(Turn.new(game), block)
         and game.computer.score == pictures_to_win - 1
         and game.slides_left > 1 {
-      survives(after(game, result, distances), distances)
+      survives(game.after(result, distances), distances)
     }
   }
 
@@ -81,7 +81,7 @@ spec fn survives(game: Game, distances: Distances) -> Bool {
   if game.outcome() is some(outcome) { return outcome != :won(:computer) }
   every reply: Cell {
     if game.tray.allows(reply) {
-      after(game, reply, distances).computer.score < pictures_to_win
+      game.after(reply, distances).computer.score < pictures_to_win
     }
   }
 }
@@ -89,20 +89,13 @@ spec fn survives(game: Game, distances: Distances) -> Bool {
 proof fn blocking_or_winning_survives(game: Game, slide: Cell, distances: Distances) {
   require game.tray.allows(slide), game.outcome() is none, game.to_move == :human
   claim if game.slides_left > 1 and holds_off_rival(Turn.new(game), slide) {
-    survives(after(game, slide, distances), distances)
+    survives(game.after(slide, distances), distances)
   }
 
   claim if game.human.score == pictures_to_win - 1
       and game.human.picture.is_in(game.tray.after(slide)) {
-    survives(after(game, slide, distances), distances)
+    survives(game.after(slide, distances), distances)
   }
-}
-
-fn after(take game: Game, slide: Cell, distances: Distances) -> Game {
-  proved require game.tray.allows(slide) and game.outcome() is none
-
-  game.play(slide, distances)
-  game
 }
 
 // A route knows nothing of the other picture or of the slides left, so this checks it against both.

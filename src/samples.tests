@@ -1,5 +1,6 @@
 // Helpers that several modules' tests share.
 import random
+import ./computer
 import ./distances { Distances }
 import ./game { Game, Player }
 import ./grid { Cell }
@@ -22,4 +23,25 @@ pub fn game_after(seed: u64, first: Player, slides: Str) -> Game {
   for name in slides.words() { game.play(at(name), distances) }
 
   game
+}
+
+// The human's turns in games between two easy players who make every fourth slide or so at random.
+pub fn careless_turns(games: Int, distances: Distances) -> List<Game> {
+  var turns = List<Game>(), rng = random.new(5)
+  for seed in 0..games {
+    var game = Game.new(random.new(seed), Player.all[seed % 2], distances)
+    while game.outcome() is none {
+      if game.to_move == :human { turns.push(game) }
+      slides = game.tray.slides()
+      slide = if rng.below(4) == 0 {
+        slides[rng.below(slides.size)]
+      } else {
+        computer.choose(game, :easy, distances, edit rng)
+      }
+
+      game.play(slide, distances)
+    }
+  }
+
+  turns
 }

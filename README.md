@@ -41,6 +41,7 @@ If every slide were yours, b1 b5 would make your picture.
   first that makes a picture or is the game's last.
 - `back` takes back your last turn and the computer's reply, and `back 3` takes back three. The same
   slides then get the same replies and the same pictures.
+- `review` lists your turns, and says what you missed (see below).
 - The other commands are `show`, `help` and `quit`.
 
 | Option | Effect |
@@ -52,6 +53,26 @@ If every slide were yours, b1 b5 would make your picture.
 | `--second` | The computer slides first. |
 
 Tiles are colored on a terminal, unless `NO_COLOR` is set.
+
+## Reviews
+Each line has the turn's number, your slide, any reply, and the score afterwards, yours first.
+
+    2. e4 d4 (0-1) Missed a block. Better: e2 e3
+
+A slide *scores* if it makes your picture. It *blocks* if neither it nor any reply makes the
+computer's. It's a *trap* if, however you answer, the computer can make its picture appear within the
+next three slides, without yours appearing. The best slides are the first of these groups that has
+any:
+1. scores and blocks
+2. scores, without making the computer's picture
+3. scores
+4. blocks, and isn't a trap
+5. blocks
+6. doesn't make the computer's picture
+7. is legal
+
+Groups 2 and 3 are skipped when the computer has two points, you have fewer, some slide blocks, and
+it isn't the last slide. A slide gets a note unless it's one of the best, or itself wins the game.
 
 ## What's proved
 **The tray**

@@ -12,6 +12,7 @@ pub type Command =
   | help
   | hint
   | show
+  | review
   | imagine(words: Text)
   | back(turns: TurnCount)
   | slide(word: Text)
@@ -26,6 +27,7 @@ pub fn Command.parse(line: Str) -> Command {
     ("help" | "?", "") => :help
     ("hint" | "h", "") => :hint
     ("show" | "", "") => :show
+    ("review", "") => :review
     ("try", _) => if rest.is_empty() { :unknown } else { :imagine(rest) }
     ("back", "") => :back(1)
     ("back", _) => if parse_count(rest) is some(turns) { :back(turns) } else { :unknown }

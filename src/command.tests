@@ -2,6 +2,8 @@ test Command.parse {
   " Hint "         => :hint
   "hint me"        => :unknown
   "  "             => :show
+  "REVIEW"         => :review
+  "review 3"       => :unknown
   "C2"             => :slide("c2")
   "c2 c5"          => :unknown
   " TRY \t C2 zz " => :imagine("c2 zz")

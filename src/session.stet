@@ -6,6 +6,7 @@ import ./distances { Distances }
 import ./game { Game, Outcome, Player, pictures_to_win, slides_per_game }
 import ./grid { Cell }
 import ./hints
+import ./review { PlayedTurn }
 import ./search { Turn }
 import ./trial
 import ./view { Style }
@@ -23,9 +24,9 @@ pub type Session {
   output: List<Text> = [],
 }
 
-// All that decides how play goes on, as it was before one of the player's turns. The game holds the
-// random numbers for later deals.
-data Checkpoint { game: Game, computer_rng: random.Rng }
+// A turn, and the computer's random numbers from before it. With the game from before it, which
+// holds those for later deals, they're all that decides how play goes on.
+data Checkpoint { turn: PlayedTurn, computer_rng: random.Rng }
 
 pub fn Session.new(seed: u64, level: Level, first: Player, style: Style) -> Session {
   claim result.level == level and result.awaits_player()
@@ -35,7 +36,7 @@ pub fn Session.new(seed: u64, level: Level, first: Player, style: Style) -> Sess
   var session = Session { game, level, style, distances, computer_rng: random.stream(seed, 1) }
   session.say("Two Pictures, One Gap (level {level.name}, seed {seed})")
   session.say_help()
-  session.advance()
+  _ = session.advance()
   session
 }
 
@@ -59,6 +60,7 @@ pub fn Session.respond(edit self, line: Str) {
     :help => @say_help()
     :hint => @say_hint()
     :show => @say_position()
+    :review => @say_review()
     :imagine(words) => @say_trial(words)
     :back(turns) => @go_back(turns)
     :slide(word) => return @play_turn(word)
@@ -76,16 +78,19 @@ fn Session.play_turn(edit self, word: Str) {
     return @prompt()
   }
 
-  @history.push(Checkpoint { game: @game, computer_rng: @computer_rng })
+  before = @game
+  computer_rng = @computer_rng
   @slide(pushed)
-  @advance()
+  reply = @advance()
+  turn = PlayedTurn { before, slide: pushed, reply, after: @game }
+  @history.push(Checkpoint { turn, computer_rng })
 }
 
 fn Session.go_back(edit self, turns: TurnCount) {
   if turns > @history.size { return @say("You can't go back that far.") }
 
   kept = @history.size - turns
-  @game = @history[kept].game
+  @game = @history[kept].turn.before
   @computer_rng = @history[kept].computer_rng
   @history.truncate(kept)
   @turns_taken_back += turns
@@ -95,13 +100,16 @@ fn Session.go_back(edit self, turns: TurnCount) {
 }
 
 // Lets the computer move if it's its turn, and then asks for a slide or ends the game.
-fn Session.advance(edit self) {
+// Returns any slide that the computer made.
+fn Session.advance(edit self) -> Cell? {
   claim before computer.choose(_, level, _, _) { level == old @level }
   claim @awaits_player()
 
+  var reply: Cell? = none
   if @game.outcome() is none and @game.to_move == :computer {
     pushed = computer.choose(@game, @level, @distances, edit @computer_rng)
     @slide(pushed)
+    reply = pushed
   }
 
   if @game.outcome() is some(outcome) {
@@ -111,6 +119,8 @@ fn Session.advance(edit self) {
     @say_position()
     @prompt()
   }
+
+  reply
 }
 
 // Makes the slide for whoever is to move, and tells what came of it.
@@ -146,6 +156,10 @@ fn Session.say_trial(edit self, words: Str) {
   @output.append(lines)
 }
 
+fn Session.say_review(edit self) {
+  @output.append(review.describe(@history.map(checkpoint => checkpoint.turn), @distances))
+}
+
 fn Session.say_help(edit self) {
   @say_apart([
     "Make your picture appear anywhere in the tray, turned any way but not mirrored.",
@@ -157,6 +171,7 @@ fn Session.say_help(edit self) {
     "  hint   say how far the pictures are, and the second time, suggest a slide",
     "  try    show where slides would lead, as in try c2 c5",
     "  back   take back your last turn, or several, as in back 3",
+    "  review list your turns, and say what you missed",
     "  show   draw the tray again",
     "  help   print these rules",
     "  quit   leave the game",

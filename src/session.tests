@@ -160,6 +160,7 @@ type Aside =
   | show
   | empty
   | junk
+  | review
   | tile(Cell)
   | trial(Cell, Cell)
 
@@ -180,6 +181,7 @@ test "nothing but a legal slide changes the game, or the computer's reply" (
       :short_help => "?"
       :show => "SHOW"
       :empty => ""
+      :review => "review"
       :junk => "a1 b1"
       :tile(cell) => if tray.allows(cell) { continue } else { grid.name(cell) }
       :trial(mine, its) => "try {grid.name(mine)} {grid.name(its)}"
@@ -250,4 +252,23 @@ test "leaving gives the total of turns taken back" {
 
   expect session.ask("quit")
     == ["You left the game. The score is you 0, computer 0. Turns taken back: 3."]
+}
+
+test "a review lists the turns that still stand" {
+  var session = Session.new(94, :normal, :human, :plain)
+  for line in ["a1", "e4", "d5", "b4", "d3"] { _ = session.ask(line) }
+
+  expect session.ask("review") == [
+    "1. a1 e1 (0-0)",
+    "2. e4 d4 (0-1) Missed a block. Better: e2 e3",
+    "3. d5 b5 (0-1) Missed a point. Better: a4",
+    "4. b4 d4 (0-1) Walked into a trap. Better: a5 b1 b2 b3",
+    "5. d3 a3 (0-2) Gave away a point. Better: d5 e4",
+    "Your slide (25 turns left): a1 a2 a4 a5",
+  ]
+
+  _ = session.ask("back 4")
+  expect session.ask("review") == ["1. a1 e1 (0-0)", "Your slide (29 turns left): e2 e3 e4 e5"]
+  _ = session.ask("back")
+  expect session.ask("review")[0] == "No turns yet."
 }

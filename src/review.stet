@@ -1,0 +1,38 @@
+// Lists the player's turns, and says what each of them missed.
+import ./distances { Distances }
+import ./game { Game }
+import ./grid { Cell }
+import ./judge { Fault }
+import ./view
+
+// There's no reply if the player's slide ended the game.
+pub data PlayedTurn { before: Game, slide: Cell, reply: Cell?, after: Game }
+  where before.outcome() is none and before.tray.allows(slide)
+
+pub fn describe(turns: [PlayedTurn], distances: Distances) -> List<Text> {
+  if turns.is_empty() { return ["No turns yet."] }
+
+  var lines = List<Text>()
+  for index, turn in turns { lines.push("{index + 1}. {describe_turn(turn, distances)}") }
+
+  lines
+}
+
+fn describe_turn(turn: PlayedTurn, distances: Distances) -> Text {
+  var line = grid.name(turn.slide)
+  if turn.reply is some(reply) { line.add(" {grid.name(reply)}") }
+  line.add(" ({turn.after.human.score}-{turn.after.computer.score})")
+  if judge.fault(turn.before, turn.slide, distances) is some(fault) {
+    better = judge.best_slides(turn.before, distances)
+    line.add(" {note(fault)} Better: {view.list_slides(better)}")
+  }
+
+  line
+}
+
+table note(fault: Fault) -> Str {
+  :missed_point => "Missed a point."
+  :gave_point   => "Gave away a point."
+  :missed_block => "Missed a block."
+  :trapped      => "Walked into a trap."
+}

@@ -43,6 +43,7 @@ If every slide were yours, b1 b5 would make your picture.
   slides then get the same replies and the same pictures.
 - `review` lists your turns, and says what you missed (see below).
 - The other commands are `show`, `help` and `quit`.
+- After the verdict you can still `review`, go `back` and play on, or `quit`.
 
 | Option | Effect |
 |-|-|

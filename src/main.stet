@@ -29,10 +29,11 @@ fn play(options: Options) {
   first: Player = if options.second { :computer } else { :human }
   var session = Session.new(seed, options.level, first, terminal_style())
   loop {
-    invariant session.awaits_player()  // Each line is read on the player's turn.
+    // Each line is read on the player's turn, or after the verdict.
+    invariant session.awaits_player()
 
     for line in session.take_output() { Console.print(line) }
-    if session.is_over() { return }
+    if session.has_quit { return }
 
     match io.read_stdin_line(system.no_limit) {
       some(line) => session.respond(line.utf8_lossy())

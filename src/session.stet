@@ -20,7 +20,7 @@ pub type Session {
   history: List<Checkpoint> = [],  // There's one for each of the player's turns that still stands.
   turns_taken_back: Int = 0,
   was_nudged: Bool = false,  // The player has had a hint in this turn.
-  has_quit: Bool = false,
+  pub readonly has_quit: Bool = false,
   output: List<Text> = [],
 }
 
@@ -40,8 +40,6 @@ pub fn Session.new(seed: u64, level: Level, first: Player, style: Style) -> Sess
   session
 }
 
-pub fn Session.is_over(self) -> Bool { @has_quit or @game.outcome() is not none }
-
 // The computer has made any slide that it was due to, so a typed slide is never made for it.
 pub spec fn Session.awaits_player(self) -> Bool {
   @game.outcome() is not none or @game.to_move == :human
@@ -51,11 +49,18 @@ pub spec fn Session.awaits_player(self) -> Bool {
 pub fn Session.take_output(edit self) -> List<Text> { replace(edit @output, []) }
 
 pub fn Session.respond(edit self, line: Str) {
-  require not @is_over()
+  require not @has_quit
   proved require @awaits_player()
   claim @awaits_player() and @level == old @level
 
-  match Command.parse(line) {
+  typed = Command.parse(line)
+  if @game.outcome() is none { @respond_in_play(typed) } else { @respond_after_verdict(typed) }
+}
+
+fn Session.respond_in_play(edit self, typed: Command) {
+  proved require @game.outcome() is none and @game.to_move == :human
+
+  match typed {
     :quit => @has_quit = true
     :help => @say_help()
     :hint => @say_hint()
@@ -68,6 +73,17 @@ pub fn Session.respond(edit self, line: Str) {
   }
 
   if @has_quit { @say("You left the game. {@summary()}") } else { @prompt() }
+}
+
+fn Session.respond_after_verdict(edit self, typed: Command) {
+  match typed {
+    :quit => @has_quit = true
+    :review => @say_review()
+    :back(turns) => @go_back(turns)
+    else => {}
+  }
+
+  if not @has_quit { @prompt() }
 }
 
 fn Session.play_turn(edit self, word: Str) {
@@ -117,9 +133,9 @@ fn Session.advance(edit self) -> Cell? {
     @say("{verdict(outcome)} {@summary()}")
   } else {
     @say_position()
-    @prompt()
   }
 
+  @prompt()
   reply
 }
 
@@ -181,6 +197,8 @@ fn Session.say_help(edit self) {
 fn Session.say_position(edit self) { @say_apart(view.draw_game(@game, @style)) }
 
 fn Session.prompt(edit self) {
+  if @game.outcome() is not none { return @say("The game is over. Type review, back or quit.") }
+
   turns = @game.slides_left.ceil_div(2).with_noun("turn", "turns")
   @say("Your slide ({turns} left): {view.list_slides(@game.tray.slides())}")
 }

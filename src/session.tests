@@ -13,6 +13,7 @@ fn Session.ask(edit self, line: Str) -> List<Text> {
 }
 
 const first_prompt = "Your slide (30 turns left): a1 b1 c2 c3 c4 c5 d1 e1"
+const last_prompt = "The game is over. Type review, back or quit."
 
 test "a line that isn't a legal slide gets its reason, and costs no turn" {
   var session = start(1)
@@ -57,7 +58,7 @@ test "a whole game announces each point, and ends as the rules say" {
   for seed in 0..12 {
     var session = Session.new(u64(seed), :easy, Player.all[seed % 2], :plain)
     var lines = session.take_output()
-    while not session.is_over() {
+    while session.game.outcome() is none {
       slide = computer.choose(session.game, :easy, session.distances, edit rng)
       lines.append(session.ask(grid.name(slide)))
     }
@@ -74,7 +75,7 @@ test "a whole game announces each point, and ends as the rules say" {
       "It's a draw."
     }
 
-    expect lines.last() == "{ending} The score is you {mine}, computer {its}."
+    expect lines.last_items(2) == ["{ending} The score is you {mine}, computer {its}.", last_prompt]
     expect (max(mine, its) == 3 and slides <= 60) or (max(mine, its) < 3 and slides == 60)
     expect lines.has("That was the last slide.") == (slides == 60)
     ran_out += Int(slides == 60)
@@ -131,7 +132,7 @@ test "each slide is told, with brackets around any picture that it made" {
     var game = copy session.game
     var computer_rng = copy session.computer_rng
     distances = Distances.new()
-    while not session.is_over() {
+    while session.game.outcome() is none {
       before = game
       slide = computer.choose(game, :easy, distances, edit rng)
       var told = tell_slide(edit game, slide, distances)
@@ -198,7 +199,7 @@ test "nothing but a legal slide changes the game, or the computer's reply" (
 test "a short command does what the long one does" {
   (short, long) = each(("h", "hint"), ("?", "help"), ("", "show"), ("q", "quit"))
   var one = start(1), other = start(1)
-  expect one.ask(short) == other.ask(long) and one.is_over() == (long == "quit")
+  expect one.ask(short) == other.ask(long) and one.has_quit == (long == "quit")
 }
 
 test "a try that reaches an illegal slide prints only its refusal" {
@@ -271,4 +272,66 @@ test "a review lists the turns that still stand" {
   expect session.ask("review") == ["1. a1 e1 (0-0)", "Your slide (29 turns left): e2 e3 e4 e5"]
   _ = session.ask("back")
   expect session.ask("review")[0] == "No turns yet."
+}
+
+fn lost_game() -> Session {
+  var session = Session.new(94, :normal, :human, :plain)
+  for line in ["a1", "e4", "d5", "b4", "d3", "a4"] { _ = session.ask(line) }
+
+  session
+}
+
+test "after the verdict, anything but review, back and quit only repeats the prompt" {
+  var session = lost_game()
+  for line in ["", "show", "help", "hint", "a5", "try a5", "try", "back 0", "review 1", "zz"] {
+    expect session.ask(line) == [last_prompt]
+  }
+
+  expect session.ask("review").last_items(2) == ["6. a4 (0-3)", last_prompt]
+  expect session.ask("back 7") == ["You can't go back that far.", last_prompt]
+  expect session.ask(each("quit", " Q ")).is_empty() and session.has_quit
+}
+
+test "going back after the verdict resumes play, and the next verdict gives the total" {
+  var session = lost_game()
+  expect session.ask("back").last() == "Your slide (25 turns left): a1 a2 a4 a5"
+  expect session.ask("a4").last_items(2)
+    == ["The computer wins. The score is you 0, computer 3. Turns taken back: 1.", last_prompt]
+}
+
+fn without_total(lines: [Text]) -> List<Text> {
+  lines.map(line => "{line.cut_text(" Turns taken back").0}")
+}
+
+test "a game goes as if only the slides that still stand had been typed" {
+  var rng = random.new(9), resumed = 0
+  for seed in 0..12 {
+    level = [Level.easy, :normal][seed / 2 % 2]
+    first = Player.all[seed % 2]
+    var session = Session.new(u64(seed), level, first, :plain), standing = List<Text>()
+    for _ in 0..80 {
+      slides = session.game.tray.slides()
+      slide = grid.name(slides[rng.below(slides.size)])
+      _ = session.ask(if rng.below(4) == 0 { "review" } else { "try {slide}" })
+      is_over = session.game.outcome() is not none
+      if is_over or rng.below(6) == 0 {
+        turns = rng.between(1, 4)
+        _ = session.ask("back {turns}")
+        if turns <= standing.size { standing.truncate(standing.size - turns) }
+        resumed += Int(is_over)
+        continue
+      }
+
+      var direct = Session.new(u64(seed), level, first, :plain)
+      for earlier in standing { direct.respond(earlier) }
+
+      _ = direct.take_output()
+      expect without_total(session.ask(slide)) == direct.ask(slide)
+      expect visible(session.game) == visible(direct.game)
+      standing.push(slide)
+      if rng.below(4) == 0 { expect session.ask("review") == direct.ask("review") }
+    }
+  }
+
+  expect resumed > 20
 }

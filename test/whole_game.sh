@@ -9,7 +9,11 @@ done > moves
 
 for level in easy normal hard; do
   "$PROGRAM" --seed 1 --level $level < moves > game
-  tail -n 1 game | grep -q '^The computer wins\.'
+
+  # The lines that are left after the verdict only repeat its prompt.
+  uniq game | tail -n 2 > ending
+  head -n 1 ending | grep -q '^The computer wins\.'
+  tail -n 1 ending | grep -qx 'The game is over\. Type review, back or quit\.'
 
   # The same seed and the same slides give the same game.
   "$PROGRAM" --seed 1 --level $level < moves | cmp - game

@@ -70,3 +70,55 @@ test "NO_COLOR turns colors off, unless it's empty" with scenarios {
     expect result.exit_code == 0 and result.stdout.contains("\u{1b}[") == value.is_empty()
   })
 }
+
+fn expect_transcript(arguments: Str, input: Str, transcript: [u8]) {
+  with_game(() => {
+    result = run_command(arguments, input: input)
+    expect result.exit_code == 0 and result.stderr == ""
+    expect result.stdout == transcript.utf8()
+  })
+}
+
+const try_transcript: [u8] = embed "../test/transcripts/try.txt"
+
+test "slides are tried, and the game stays as it was" with scenarios {
+  input = "try b1\nTRY  b1 b5 a5 zz\ntry c3 c1\ntry c3 c3\ntry c3 f9\n"
+    + "try\nhint\ntry c2 a2\nreview\nback\nhint\nhelp\n"
+  expect_transcript("--seed 1", input, try_transcript)
+}
+
+const back_transcript: [u8] = embed "../test/transcripts/back.txt"
+
+test "turns are taken back, and played again" with scenarios {
+  input = "a1\ne4\nhint\nback\nhint\ne4\nback 3\nback 0\nback 2\nreview\nquit\n"
+  expect_transcript("--seed 94", input, back_transcript)
+}
+
+const review_of_a_loss_transcript: [u8] = embed "../test/transcripts/review_of_a_loss.txt"
+
+test "a lost game is reviewed, and played on from a mistake" with scenarios {
+  input = "a1\ne4\nd5\nb4\nd3\na4\nreview\nhint\na1\nback 4\na4\nreview\n"
+  expect_transcript("--seed 94", input, review_of_a_loss_transcript)
+}
+
+const both_pictures_transcript: [u8] = embed "../test/transcripts/both_pictures.txt"
+
+test "a game that ends with both pictures is tried, replayed and reviewed" with scenarios {
+  input = "d2\ne1\na3\ne3\ne1\na1\na4\ntry b2 e2\nb2\nback\nb2\nreview\nq\nreview\n"
+  expect_transcript("--seed 864 --level easy", input, both_pictures_transcript)
+}
+
+const passed_up_point_transcript: [u8] = embed "../test/transcripts/passed_up_point.txt"
+
+test "a review faults the point that a hint passed up" with scenarios {
+  input = "e2\nb1\na2\nd4\ne1\nhint\nhint\nb5\nreview\nback 7\nback 6\n"
+  expect_transcript("--seed 395 --level hard --second", input, passed_up_point_transcript)
+}
+
+const last_slide_transcript: [u8] = embed "../test/transcripts/last_slide.txt"
+
+test "the last slide is tried, reviewed and taken back" with scenarios {
+  input = "d4\nb3\nc2\nd5\nc2\nb1\na5\ne2\na2\na5\ne5\ne1\nd3\na4\nb5\ne5\ne1\n"
+    + "c3\nd5\nb3\nc4\ne1\na3\nc4\nc1\ne5\nd4\nc5\ne3\ntry a1 a2\na5\nreview\nback\na1\n"
+  expect_transcript("--seed 21 --level easy --second", input, last_slide_transcript)
+}

@@ -1,0 +1,102 @@
+Two Pictures, One Gap (level normal, seed 1)
+
+Make your picture appear anywhere in the tray, turned any way but not mirrored.
+It counts no matter who slid, and you get a new one. The first to make 3 wins,
+or whoever is ahead after 30 turns each.
+
+  c2     push that tile, and those in front of it, into the gap
+         (but never back against the previous slide)
+  hint   say how far the pictures are, and the second time, suggest a slide
+  try    show where slides would lead, as in try c2 c5
+  back   take back your last turn, or several, as in back 3
+  review list your turns, and say what you missed
+  show   draw the tray again
+  help   print these rules
+  quit   leave the game
+
+    a   b   c   d   e
+  +--------------------+     Your picture, any way up (0 of 3 made)
+1 | ##  ##      //  ## |      ##  ()      ()  ##          ()      ()
+2 | ()  //  //  //  () |      ()              ()      ()  ##      ##  ()
+3 | ..  ..  ..  ()  // |
+4 | ##  ()  ()  ..  () |     The computer's picture, any way up (0 of 3 made)
+5 | ##  ##  ..  ..  // |      ()  ##      ()  ()          ()      ##
+  +--------------------+      ()              ##      ##  ()      ()  ()
+
+Your slide (30 turns left): a1 b1 c2 c3 c4 c5 d1 e1
+You would push b1 right.
+
+    a   b   c   d   e
+  +--------------------+
+1 | ##      ##  //  ## |
+2 | ()  //  //  //  () |
+3 | ..  ..  ..  ()  // |
+4 | ##  ()  ()  ..  () |
+5 | ##  ##  ..  ..  // |
+  +--------------------+
+
+Next slides: a1 b2 b3 b4 b5
+Your slide (30 turns left): a1 b1 c2 c3 c4 c5 d1 e1
+You would push b1 right.
+The computer would push b5 up.
+
+    a   b   c   d   e
+  +--------------------+
+1 | ##  //  ##  //  ## |
+2 | ()  ..  //  //  () |
+3 | .. [()] ..  ()  // |
+4 | ## [##][()] ..  () |
+5 | ##      ..  ..  // |
+  +--------------------+
+
+Your picture would be made.
+Your slide (30 turns left): a1 b1 c2 c3 c4 c5 d1 e1
+You can't push c1: that would go back against the previous slide.
+Your slide (30 turns left): a1 b1 c2 c3 c4 c5 d1 e1
+You can't push c3: that's the gap.
+Your slide (30 turns left): a1 b1 c2 c3 c4 c5 d1 e1
+That isn't a tile or a command. Name a tile, as in c2, or type help.
+Your slide (30 turns left): a1 b1 c2 c3 c4 c5 d1 e1
+That isn't a tile or a command. Name a tile, as in c2, or type help.
+Your slide (30 turns left): a1 b1 c2 c3 c4 c5 d1 e1
+Your picture is 2 slides away, and the computer's is 2.
+Type hint again for a slide.
+Your slide (30 turns left): a1 b1 c2 c3 c4 c5 d1 e1
+You would push c2 up.
+The computer would push a2 right.
+
+    a   b   c   d   e
+  +--------------------+
+1 | ##  ##  //  //  ## |
+2 |     ()  //  //  () |
+3 | ..  ..  ..  ()  // |
+4 | ##  ()  ()  ..  () |
+5 | ##  ##  ..  ..  // |
+  +--------------------+
+
+Next slides: a1 a3 a4 a5
+Your slide (30 turns left): a1 b1 c2 c3 c4 c5 d1 e1
+No turns yet.
+Your slide (30 turns left): a1 b1 c2 c3 c4 c5 d1 e1
+You can't go back that far.
+Your slide (30 turns left): a1 b1 c2 c3 c4 c5 d1 e1
+Try b1. The computer can't make its picture in reply.
+If every slide were yours, b1 b5 would make your picture.
+Your slide (30 turns left): a1 b1 c2 c3 c4 c5 d1 e1
+
+Make your picture appear anywhere in the tray, turned any way but not mirrored.
+It counts no matter who slid, and you get a new one. The first to make 3 wins,
+or whoever is ahead after 30 turns each.
+
+  c2     push that tile, and those in front of it, into the gap
+         (but never back against the previous slide)
+  hint   say how far the pictures are, and the second time, suggest a slide
+  try    show where slides would lead, as in try c2 c5
+  back   take back your last turn, or several, as in back 3
+  review list your turns, and say what you missed
+  show   draw the tray again
+  help   print these rules
+  quit   leave the game
+
+Your slide (30 turns left): a1 b1 c2 c3 c4 c5 d1 e1
+You left the game. The score is you 0, computer 0.

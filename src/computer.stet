@@ -3,7 +3,7 @@
 import random
 import ./distances { Distances }
 import ./game { Game }
-import ./grid { Cell, cell_count }
+import ./grid { Cell }
 import ./picture { Picture }
 import ./search { Turn }
 import ./tray { Tray }
@@ -117,24 +117,6 @@ fn soundest_slides(turn: Turn) -> List<Cell> {
   }
 
   soundest
-}
-
-// The legal slides that keep the rival's picture more than one slide away.
-pub fn blocking_slides(turn: Turn) -> List<Cell> {
-  claim every slide: Cell { result.has(slide) == holds_off_rival(turn, slide) }
-
-  var blocks = List<Cell>()
-  for slide in 0..cell_count {
-    invariant every seen: Cell {
-      blocks.has(seen) == (seen < slide and holds_off_rival(turn, seen))
-    }
-
-    if turn.tray.allows(slide) and effect(turn, slide) is :finishes_own | :safe {
-      blocks.push(slide)
-    }
-  }
-
-  blocks
 }
 
 // Ties are broken at random, so that play doesn't go in circles.

@@ -4,6 +4,7 @@ import ./computer { Effect, holds_off_rival, is_sound, scores }
 import ./distances { Distances }
 import ./game { Game, pictures_to_win }
 import ./grid { Cell }
+import ./judge
 import ./picture { Picture }
 import ./search { Turn }
 import ./tray { Tray }
@@ -32,10 +33,12 @@ pub fn advice(game: Game, distances: Distances) -> List<Text> {
   lines
 }
 
-// The slide that the hard computer would make, unless that loses the game for the sake of a point.
+// The slide that the hard computer would make, unless that loses the game for the sake of a point,
+// and so isn't one of the best.
 fn advised_slide(game: Game, distances: Distances) -> Cell {
   proved require game.outcome() is none and game.to_move == :human
   claim game.tray.allows(result)
+  claim judge.fault(game, result, distances) is none
   claim every block: Cell {
     if holds_off_rival(Turn.new(game), block)
         and game.computer.score == pictures_to_win - 1
@@ -45,35 +48,35 @@ fn advised_slide(game: Game, distances: Distances) -> Cell {
   }
 
   // A point is only passed up for a block that has to be made, and that no scoring slide makes.
-  claim is_sound(Turn.new(game), result)
-    or (game.human.score < game.computer.score == pictures_to_win - 1
-      and game.slides_left > 1
-      and holds_off_rival(Turn.new(game), result)
-      and every other: Cell {
-        not (scores(Turn.new(game), other) and holds_off_rival(Turn.new(game), other))
-      })
+  claim is_sound(Turn.new(game), result) or is_needed_block(game, result)
 
   var rng = random.new(0)  // Asking twice gives the same answer.
   slide = computer.choose(game, :hard, distances, edit rng)
-  turn = Turn.new(game)
-  blocks = computer.blocking_slides(turn)
-  is_costly = computer.effect(turn, slide) is :finishes_own_but_opens_rival | :finishes_both
-  advised = if is_costly and must_block(game) and not blocks.is_empty() {
-    computer.best_by_search(blocks, game, :hard, distances)
-  } else {
+  best = judge.best_slides(game)
+  advised = if best.has(slide) {
     slide
+  } else {
+    computer.best_by_search(best, game, :hard, distances)
   }
 
+  proof best_slide_can_stand_in(game, slide, advised)
   proof blocking_or_winning_survives(game, advised, distances)
   advised
 }
 
-// The computer's next point would win, even if the player scored first. On the last slide, though,
-// a point is the only way to catch up.
-fn must_block(game: Game) -> Bool {
-  game.computer.score == pictures_to_win - 1
-    and game.human.score < game.computer.score
+spec fn is_needed_block(game: Game, slide: Cell) -> Bool {
+  game.human.score < game.computer.score == pictures_to_win - 1
     and game.slides_left > 1
+    and holds_off_rival(Turn.new(game), slide)
+    and every other: Cell {
+      not (scores(Turn.new(game), other) and holds_off_rival(Turn.new(game), other))
+    }
+}
+
+proof fn best_slide_can_stand_in(game: Game, sound: Cell, best: Cell) {
+  require game.outcome() is none, game.to_move == :human
+  require is_sound(Turn.new(game), sound), judge.is_best(game, best)
+  claim judge.is_best(game, sound) or is_sound(Turn.new(game), best) or is_needed_block(game, best)
 }
 
 // The computer hasn't won, and no reply gives it a winning score.

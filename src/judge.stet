@@ -1,4 +1,6 @@
 // Decides which of the player's slides are best, and what's wrong with the others.
+part proofs/judge
+
 import ./computer { is_one_slide_away }
 import ./distances { Distances }
 import ./game { Game, Player, pictures_to_win }
@@ -13,14 +15,17 @@ pub type Fault = missed_point | gave_point | missed_block | trapped
 // What one of the player's slides does.
 data Merits { scores: Bool, gives_point: Bool, blocks: Bool, is_trap: Bool }
 
-fn merits(game: Game, slide: Cell, distances: Distances) -> Merits {
+fn merits(game: Game, slide: Cell) -> Merits {
   proved require game.tray.allows(slide) and game.outcome() is none
+  claim result.scores == scores(game, slide) and result.gives_point != gives_nothing(game, slide)
+  claim result.blocks == blocks(game, slide) and result.is_trap == is_trap(game, slide)
 
   tray = game.tray.after(slide)
+  takes_point = game.human.picture.is_in(tray)
   gives_point = game.computer.picture.is_in(tray)
-  has_reply = game.after(slide, distances).outcome() is none
+  has_reply = game.slides_left > 1 and game.human.score + Int(takes_point) < pictures_to_win
   Merits {
-    scores: game.human.picture.is_in(tray),
+    scores: takes_point,
     gives_point,
     blocks: not gives_point and not (has_reply and is_one_slide_away(game.computer.picture, tray)),
     is_trap: can_force(game, tray, :computer, min(trap_slides, game.slides_left - 1)),
@@ -30,58 +35,121 @@ fn merits(game: Game, slide: Cell, distances: Distances) -> Merits {
 // However the player answers, the computer's picture can be made within `slides`, and without the
 // player's appearing.
 fn can_force(game: Game, tray: Tray, mover: Player, slides: Int) -> Bool {
+  claim result == is_forced(game, tray, mover, slides)
+
   if game.human.picture.is_in(tray) { return false }
   if game.computer.picture.is_in(tray) { return true }
   if slides <= 0 { return false }
 
-  match mover {
-    :computer => tray.slides().any(slide => can_force(game, tray.after(slide), :human, slides - 1))
-    :human => tray.slides().all(slide => can_force(game, tray.after(slide), :computer, slides - 1))
+  choices = tray.slides()
+  for at, slide in choices {
+    invariant every seen in choices[..at] {
+      is_forced(game, tray.after(seen), mover.rival(), slides - 1) == (mover == :human)
+    }
+
+    is_forcing = can_force(game, tray.after(slide), mover.rival(), slides - 1)
+    if mover == :computer and is_forcing { return true }
+    if mover == :human and not is_forcing { return false }
   }
+
+  prove every slide: Cell {
+    if tray.allows(slide) {
+      is_forced(game, tray.after(slide), mover.rival(), slides - 1) == (mover == :human)
+    }
+  } by {
+    prove choices.has(slide)
+  }
+
+  mover == :human
 }
 
 // The computer's next point would win, even if the player scored first, and some slide stops it. On
 // the last slide, though, a point is the only way to catch up.
-fn must_block(game: Game, distances: Distances) -> Bool {
+fn must_block(game: Game) -> Bool {
   proved require game.outcome() is none
+  claim result == skips_points(game)
 
   game.human.score < game.computer.score == pictures_to_win - 1
     and game.slides_left > 1
-    and game.tray.slides().any(slide => merits(game, slide, distances).blocks)
+    and game.tray.slides().any(slide => merits(game, slide).blocks)
 }
 
 // The first of the seven groups that a slide is in. Lower is better.
-fn Merits.group(self, is_block_needed: Bool) -> Int {
-  if @scores and @blocks { return 1 }
-  if @scores and not is_block_needed {
-    return if @gives_point { 3 } else { 2 }
+fn group(game: Game, slide: Cell, is_block_needed: Bool) -> Int {
+  proved require game.tray.allows(slide) and game.outcome() is none
+  claim result <= 7
+  claim if is_block_needed == skips_points(game) { result == first_group(game, slide) }
+
+  found = merits(game, slide)
+  if found.scores and found.blocks { return 1 }
+  if found.scores and not is_block_needed {
+    return if found.gives_point { 3 } else { 2 }
   }
 
-  if @blocks {
-    return if @is_trap { 5 } else { 4 }
+  if found.blocks {
+    return if found.is_trap { 5 } else { 4 }
   }
 
-  if @gives_point { 7 } else { 6 }
+  if found.gives_point { 7 } else { 6 }
 }
 
-pub fn best_slides(game: Game, distances: Distances) -> List<Cell> {
+pub fn best_slides(game: Game) -> List<Cell> {
   proved require game.outcome() is none
+  claim result.size > 0 and every slide in result { game.tray.allows(slide) }
+  claim every slide: Cell { result.has(slide) == is_best(game, slide) }
 
-  is_block_needed = must_block(game, distances)
+  is_block_needed = must_block(game)
   slides = game.tray.slides()
-  best = slides.map(slide => merits(game, slide, distances).group(is_block_needed)).min()
-  slides.filter(slide => merits(game, slide, distances).group(is_block_needed) == best)
+  var best = List<Cell>(), best_group = 7
+  for at, slide in slides {
+    invariant every seen: Cell {
+      best.has(seen) == (slides[..at].has(seen) and first_group(game, seen) == best_group)
+    }
+
+    invariant every seen in slides[..at] { best_group <= first_group(game, seen) }
+    invariant best.size > 0 or (at == 0 and best_group == 7)
+
+    own_group = group(game, slide, is_block_needed)
+    if own_group < best_group {
+      best_group = own_group
+      best.clear()
+    }
+
+    if own_group == best_group { best.push(slide) }
+  }
+
+  prove best.has(best[0])
+  proof best_is_first_group(game, best[0])
+  best
 }
 
 // Returns none for a best slide, and for one that wins the game.
 pub fn fault(game: Game, slide: Cell, distances: Distances) -> Fault? {
   proved require game.tray.allows(slide) and game.outcome() is none
+  claim (result is none)
+    == (is_best(game, slide) or game.after(slide, distances).outcome() == :won(:human))
+  claim if result is not none {
+    (result == :missed_point)
+      == (not scores(game, slide)
+        and any other: Cell { is_best(game, other) and scores(game, other) })
+  }
 
-  best = best_slides(game, distances)
+  claim if result == :gave_point { not gives_nothing(game, slide) }
+  claim if result == :missed_block { gives_nothing(game, slide) and not blocks(game, slide) }
+  claim if result == :trapped { blocks(game, slide) and is_trap(game, slide) }
+
+  // The player is only blamed for what each of the better slides would have avoided.
+  claim every better: Cell {
+    if is_best(game, better) and result is some(found) { avoids(game, better, found) }
+  }
+
+  best = best_slides(game)
   if best.has(slide) or game.after(slide, distances).outcome() == :won(:human) { return none }
 
-  played = merits(game, slide, distances)
-  if merits(game, best[0], distances).scores and not played.scores { return :missed_point }
+  prove best.has(best[0])
+  proof best_slides_score_alike(game, best[0])
+  played = merits(game, slide)
+  if merits(game, best[0]).scores and not played.scores { return :missed_point }
   if played.gives_point { return :gave_point }
   if played.blocks { :trapped } else { :missed_block }
 }

@@ -98,7 +98,7 @@ test "the best slides and the faults are those of a plain model" {
   var groups = Set<Int>(), faults = Set<Fault>(), excused_wins = 0, passed_points = 0
   for game in careless_turns(150, distances) {
     (group, best) = model_best(game)
-    expect best_slides(game, distances) == best
+    expect best_slides(game) == best
     groups.add(group)
     for slide in game.tray.slides() {
       found = fault(game, slide, distances)

@@ -7,7 +7,7 @@ import ./view
 
 // There's no reply if the player's slide ended the game.
 pub data PlayedTurn { before: Game, slide: Cell, reply: Cell?, after: Game }
-  where before.outcome() is none and before.tray.allows(slide)
+  where before.outcome() is none and before.to_move == :human and before.tray.allows(slide)
 
 pub fn describe(turns: [PlayedTurn], distances: Distances) -> List<Text> {
   if turns.is_empty() { return ["No turns yet."] }
@@ -23,7 +23,7 @@ fn describe_turn(turn: PlayedTurn, distances: Distances) -> Text {
   if turn.reply is some(reply) { line.add(" {grid.name(reply)}") }
   line.add(" ({turn.after.human.score}-{turn.after.computer.score})")
   if judge.fault(turn.before, turn.slide, distances) is some(fault) {
-    better = judge.best_slides(turn.before, distances)
+    better = judge.best_slides(turn.before)
     line.add(" {note(fault)} Better: {view.list_slides(better)}")
   }
 

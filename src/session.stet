@@ -59,6 +59,7 @@ pub fn Session.respond(edit self, line: Str) {
 
 fn Session.respond_in_play(edit self, typed: Command) {
   proved require @game.outcome() is none and @game.to_move == :human
+  claim @awaits_player()
 
   match typed {
     :quit => @has_quit = true
@@ -76,6 +77,9 @@ fn Session.respond_in_play(edit self, typed: Command) {
 }
 
 fn Session.respond_after_verdict(edit self, typed: Command) {
+  proved require @game.outcome() is not none
+  claim @awaits_player()
+
   match typed {
     :quit => @has_quit = true
     :review => @say_review()

@@ -335,3 +335,44 @@ test "a game goes as if only the slides that still stand had been typed" {
 
   expect resumed > 20
 }
+
+test "a review faults no slide that a hint advised" {
+  var session = start(2, each(Player.all))
+  while session.game.outcome() is none {
+    _ = session.ask("hint")
+    advice = session.ask("hint")
+    _ = session.ask(advice[0][4..6])
+  }
+
+  lines = session.ask("review")
+  expect lines.size > 3 and lines[..lines.size - 1].all(line => line.ends_with(")"))
+}
+
+// Makes the slide, and returns its line of the review.
+fn Session.reviewed(edit self, slide: Str) -> Text {
+  _ = @ask(slide)
+  lines = @ask("review")
+  lines[lines.size - 2]
+}
+
+test "a review faults no slide that it listed as better" {
+  var tried = 0
+  for seed in 0..10 {
+    var session = start(u64(seed), Player.all[seed % 2])
+    while session.game.outcome() is none {
+      slide = grid.name(session.game.tray.slides()[0])
+      line = session.reviewed(slide)
+      (_, some(better_slides)) = line.cut_text("Better:") else continue
+      for better in better_slides.words() {
+        _ = session.ask("back")
+        expect session.reviewed(better).ends_with(")")
+        tried += 1
+      }
+
+      _ = session.ask("back")
+      expect session.reviewed(slide) == line
+    }
+  }
+
+  expect tried > 50
+}

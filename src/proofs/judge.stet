@@ -1,0 +1,104 @@
+// The terms of a review, as README.md gives them. The judge's claims are stated in these.
+part of judge
+
+spec fn scores(game: Game, slide: Cell) -> Bool {
+  game.tray.allows(slide) and game.human.picture.is_in(game.tray.after(slide))
+}
+
+spec fn gives_nothing(game: Game, slide: Cell) -> Bool {
+  game.tray.allows(slide) and not game.computer.picture.is_in(game.tray.after(slide))
+}
+
+spec fn blocks(game: Game, slide: Cell) -> Bool {
+  ends_game = game.slides_left == 1 or (scores(game, slide) and game.human.score == 2)
+  gives_nothing(game, slide)
+    and (ends_game or not is_one_slide_away(game.computer.picture, game.tray.after(slide)))
+}
+
+spec fn is_trap(game: Game, slide: Cell) -> Bool {
+  opaque
+  game.tray.allows(slide)
+    and is_forced(game, game.tray.after(slide), :computer, min(3, game.slides_left - 1))
+}
+
+spec fn is_forced(game: Game, tray: Tray, mover: Player, slides: Int) -> Bool {
+  decreases max(slides, 0)
+
+  not game.human.picture.is_in(tray)
+    and (game.computer.picture.is_in(tray)
+      or (slides > 0 and mover == :computer and any slide: Cell {
+        tray.allows(slide) and is_forced(game, tray.after(slide), :human, slides - 1)
+      })
+      or (slides > 0 and mover == :human and every slide: Cell {
+        if tray.allows(slide) { is_forced(game, tray.after(slide), :computer, slides - 1) }
+      }))
+}
+
+spec fn skips_points(game: Game) -> Bool {
+  game.computer.score == 2
+    and game.human.score < 2
+    and game.slides_left != 1
+    and any slide: Cell { blocks(game, slide) }
+}
+
+pub spec fn is_best(game: Game, chosen: Cell) -> Bool {
+  opaque
+  if any slide: Cell { scores(game, slide) and blocks(game, slide) } {
+    return scores(game, chosen) and blocks(game, chosen)
+  }
+
+  if not skips_points(game)
+      and any slide: Cell { scores(game, slide) and gives_nothing(game, slide) } {
+    return scores(game, chosen) and gives_nothing(game, chosen)
+  }
+
+  if not skips_points(game) and any slide: Cell { scores(game, slide) } {
+    return scores(game, chosen)
+  }
+
+  if any slide: Cell { blocks(game, slide) and not is_trap(game, slide) } {
+    return blocks(game, chosen) and not is_trap(game, chosen)
+  }
+
+  if any slide: Cell { blocks(game, slide) } { return blocks(game, chosen) }
+  if any slide: Cell { gives_nothing(game, slide) } { return gives_nothing(game, chosen) }
+  game.tray.allows(chosen)
+}
+
+spec fn avoids(game: Game, slide: Cell, found: Fault) -> Bool {
+  match found {
+    :missed_point => scores(game, slide)
+    :gave_point => gives_nothing(game, slide)
+    :missed_block => blocks(game, slide)
+    :trapped => not is_trap(game, slide)
+  }
+}
+
+spec fn first_group(game: Game, slide: Cell) -> Int {
+  opaque
+  if scores(game, slide) and blocks(game, slide) { return 1 }
+  if scores(game, slide) and gives_nothing(game, slide) and not skips_points(game) { return 2 }
+  if scores(game, slide) and not skips_points(game) { return 3 }
+  if blocks(game, slide) and not is_trap(game, slide) { return 4 }
+  if blocks(game, slide) { return 5 }
+  if gives_nothing(game, slide) { 6 } else { 7 }
+}
+
+proof fn best_is_first_group(game: Game, best: Cell) {
+  require game.tray.allows(best)
+  require every slide: Cell {
+    if game.tray.allows(slide) { first_group(game, best) <= first_group(game, slide) }
+  }
+
+  claim every slide: Cell {
+    is_best(game, slide)
+      == (game.tray.allows(slide) and first_group(game, slide) == first_group(game, best))
+  }
+}
+
+proof fn best_slides_score_alike(game: Game, best: Cell) {
+  require is_best(game, best)
+  claim every other: Cell {
+    if is_best(game, other) { scores(game, other) == scores(game, best) }
+  }
+}

@@ -115,9 +115,24 @@ checks all of its entries, and stops if one is wrong. That check is proved.
 - Otherwise the advised slide follows the same rules as the computer's. It passes up a point only
   for such a block, when you're behind and no slide both scores and blocks.
 
+**Trying and going back**
+- Whatever you've typed, the game is the one that the slides that still stand lead to from its start.
+  That includes the random numbers behind the computer's slides and later pictures.
+- Going back drops just the last N turns, or none if there are fewer. No command but `back` or a slide
+  changes the game or its list of turns.
+
+**Reviews**
+- The best slides are exactly those of the groups above, and there's always one.
+- A slide is faulted just when it's neither one of them nor wins the game. The fault is the first
+  that fits, and none of the better slides has it.
+- So no slide that's listed as better is faulted, and nor is the slide that a hint advises.
+
 ## What's only tested
 The proofs stop at the game's state, and say nothing about what's read or printed.
-- Reading options and commands, and that nothing but a legal slide changes the game.
+- Reading options and commands, and that a refused slide changes nothing.
+- All that `try` prints, which is compared with making its slides in real games.
+- A review's lines: their replies and scores, and the wording of faults and better slides.
+- The total of turns taken back, that hints restart after `back`, and the prompt after the verdict.
 - The drawing, the messages, and which tiles get brackets when a picture is made.
 - That hints give the right player's distance and route, and say what's true of that route and of
   the advised slide.

@@ -31,6 +31,7 @@ fn play(options: Options) {
   loop {
     // Each line is read on the player's turn, or after the verdict.
     invariant session.awaits_player()
+    invariant session.follows_history()
 
     for line in session.take_output() { Console.print(line) }
     if session.has_quit { return }

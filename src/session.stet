@@ -1,4 +1,6 @@
 // The conversation with the player: a line goes in, and the lines of the reply come out.
+part proofs/session
+
 import random
 import ./command { Command, TurnCount, read_slide, unknown_message }
 import ./computer { Level, is_sound }
@@ -29,7 +31,7 @@ pub type Session {
 data Checkpoint { turn: PlayedTurn, computer_rng: random.Rng }
 
 pub fn Session.new(seed: u64, level: Level, first: Player, style: Style) -> Session {
-  claim result.level == level and result.awaits_player()
+  claim result.level == level and result.awaits_player() and result.follows_history()
 
   distances = Distances.new()
   game = Game.new(random.stream(seed, 0), first, distances)
@@ -50,8 +52,9 @@ pub fn Session.take_output(edit self) -> List<Text> { replace(edit @output, []) 
 
 pub fn Session.respond(edit self, line: Str) {
   require not @has_quit
-  proved require @awaits_player()
+  proved require @awaits_player() and @follows_history()
   claim @awaits_player() and @level == old @level
+  claim @follows_history() and identical(@state_after(0), (old self).state_after(0))
 
   typed = Command.parse(line)
   if @game.outcome() is none { @respond_in_play(typed) } else { @respond_after_verdict(typed) }
@@ -59,7 +62,10 @@ pub fn Session.respond(edit self, line: Str) {
 
 fn Session.respond_in_play(edit self, typed: Command) {
   proved require @game.outcome() is none and @game.to_move == :human
+  proved require @follows_history()
   claim @awaits_player()
+  claim @follows_history() and identical(@state_after(0), (old self).state_after(0))
+  claim typed is :back(_) | :slide(_) or @has_same_play(old self)
 
   match typed {
     :quit => @has_quit = true
@@ -77,8 +83,10 @@ fn Session.respond_in_play(edit self, typed: Command) {
 }
 
 fn Session.respond_after_verdict(edit self, typed: Command) {
-  proved require @game.outcome() is not none
+  proved require @game.outcome() is not none and @follows_history()
   claim @awaits_player()
+  claim @follows_history() and identical(@state_after(0), (old self).state_after(0))
+  claim typed is :back(_) or @has_same_play(old self)
 
   match typed {
     :quit => @has_quit = true
@@ -92,6 +100,8 @@ fn Session.respond_after_verdict(edit self, typed: Command) {
 
 fn Session.play_turn(edit self, word: Str) {
   proved require @game.outcome() is none and @game.to_move == :human
+  proved require @follows_history()
+  claim @follows_history() and identical(@state_after(0), (old self).state_after(0))
 
   pushed = read_slide(word, @game.tray) catch refused {
     @say(refused.message)
@@ -107,6 +117,11 @@ fn Session.play_turn(edit self, word: Str) {
 }
 
 fn Session.go_back(edit self, turns: TurnCount) {
+  proved require @follows_history()
+  claim @follows_history() and identical(@state_after(0), (old self).state_after(0))
+  claim @history.size == old @history.size - (if turns <= old @history.size { turns } else { 0 })
+  claim identical(@history[..], (old @history)[..@history.size])
+
   if turns > @history.size { return @say("You can't go back that far.") }
 
   kept = @history.size - turns

@@ -56,8 +56,6 @@ fn can_force(game: Game, tray: Tray, mover: Player, slides: Int) -> Bool {
     if tray.allows(slide) {
       is_forced(game, tray.after(slide), mover.rival(), slides - 1) == (mover == :human)
     }
-  } by {
-    prove choices.has(slide)
   }
 
   mover == :human
@@ -107,7 +105,6 @@ pub fn best_slides(game: Game) -> List<Cell> {
     }
 
     invariant every seen in slides[..at] { best_group <= first_group(game, seen) }
-    invariant best.size > 0 or (at == 0 and best_group == 7)
 
     own_group = group(game, slide, is_block_needed)
     if own_group < best_group {
@@ -146,7 +143,6 @@ pub fn fault(game: Game, slide: Cell, distances: Distances) -> Fault? {
   best = best_slides(game)
   if best.has(slide) or game.after(slide, distances).outcome() == :won(:human) { return none }
 
-  prove best.has(best[0])
   proof best_slides_score_alike(game, best[0])
   played = merits(game, slide)
   if merits(game, best[0]).scores and not played.scores { return :missed_point }

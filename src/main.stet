@@ -31,6 +31,8 @@ fn play(options: Options) {
   loop {
     // Each line is read on the player's turn, or after the verdict.
     invariant session.awaits_player()
+
+    // The game is the one that the slides that still stand lead to.
     invariant session.follows_history()
 
     for line in session.take_output() { Console.print(line) }

@@ -61,9 +61,9 @@ Each line has the turn's number, your slide, any reply, and the score afterwards
     2. e4 d4 (0-1) Missed a block. Better: e2 e3
 
 A slide *scores* if it makes your picture. It *blocks* if neither it nor any reply makes the
-computer's. It's a *trap* if, however you answer, the computer can make its picture appear within the
-next three slides, without yours appearing. The best slides are the first of these groups that has
-any:
+computer's, and one that ends the game has no reply. It's a *trap* if, however you answer, the
+computer can make its picture appear, without yours appearing, within the next three slides (or
+fewer, if fewer remain). The best slides are the first of these groups that has any:
 1. scores and blocks
 2. scores, without making the computer's picture
 3. scores
@@ -115,7 +115,7 @@ checks all of its entries, and stops if one is wrong. That check is proved.
 - Otherwise the advised slide follows the same rules as the computer's. It passes up a point only
   for such a block, when you're behind and no slide both scores and blocks.
 
-**Trying and going back**
+**Going back**
 - Whatever you've typed, the game is the one that the slides that still stand lead to from its start.
   That includes the random numbers behind the computer's slides and later pictures.
 - Going back drops just the last N turns, or none if there are fewer. No command but `back` or a slide
@@ -129,7 +129,8 @@ checks all of its entries, and stops if one is wrong. That check is proved.
 
 ## What's only tested
 The proofs stop at the game's state, and say nothing about what's read or printed.
-- Reading options and commands, and that a refused slide changes nothing.
+- Reading options and commands, that the slide that's made is the one you typed, and that a refused
+  slide changes nothing.
 - All that `try` prints, which is compared with making its slides in real games.
 - A review's lines: their replies and scores, and the wording of faults and better slides.
 - The total of turns taken back, that hints restart after `back`, and the prompt after the verdict.

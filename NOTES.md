@@ -1,8 +1,10 @@
 # Notes
 
 ## Open questions
-- **Does the game's last slide "itself win the game" if I was already ahead?** Here it does: a review
-  gives no note to any slide of mine that ends the game with my win, even one that passed up a point.
+- **May I flip into the computer's picture, or into one that the tray already shows?** The ticket for
+  `flip` refuses neither, but both would break rule 6. So here they're refused, after the ticket's
+  two reasons, with "it would be the same as the computer's" and "the tray already shows its mirror
+  image". Like any refused flip, they don't use it up.
 
 ## Rules that always hold
 1. The tray always holds the same tiles and exactly one gap.
@@ -19,8 +21,12 @@
 8. A hint never advises a slide that gives the computer its winning picture, at once or in reply,
    if some slide blocks it. On the last slide there's no reply, so it takes any point.
 9. Whatever I've tried, reviewed or taken back, the game, including the computer's slides and later
-   pictures, goes exactly as if I'd typed only the slides that still stand.
-10. A review never faults the slide that a hint advises, or one that it lists as better.
+   pictures, goes exactly as if I'd typed only the slides and the flip that still stand.
+10. A review never faults the slide that a hint advises, or one that it lists as better. Advice from
+    before a flip no longer counts.
+11. At most one flip stands in a game, and it changes nothing in the position but my picture.
+12. A game without a flip goes as it would if there were no such command. The computer never flips,
+    and neither it, a hint nor a review reckons with a flip that I haven't made.
 
 ## Other rules
 - Both players start two slides from their pictures. A later picture is also two slides away, or the
@@ -31,7 +37,11 @@
 - Hints and refused lines cost no turn, and don't change how the computer plays.
 - A hint's route is a shortest one. The hint says so if it makes the computer's picture too, and
   gives no route that's longer than the slides left in the game.
-- `try`, `review` and a refused `back` don't restart the hints.
+- A flip restarts the hints. `try`, `review`, a refused `back` and a refused flip don't.
+- A flip alone isn't a turn to take back. `back` straight after one undoes it and the turn before,
+  and in the first turn it's refused, so the flip stands.
+- A review gives no note to any slide of mine that ends the game with my win, even a last slide that
+  passed up a point.
 - `try` says "That would be the last slide." only when the slides would run out, and not for a
   winning picture. It never shows a picture that's yet to be dealt.
 - A slide is a trap even if it's my own forced answer that would make the computer's picture.

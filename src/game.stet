@@ -16,6 +16,7 @@ const deal_distance = 2
 pub type Player = human | computer
 pub type Outcome = won(Player) | drawn
 pub data Hand { picture: Picture, score: Size = 0 }
+pub type FlipRefusal = used | ends_match | same_as_rival | already_shown
 
 pub fn Player.rival(self) -> Player {
   if self == :human { :computer } else { :human }
@@ -27,6 +28,7 @@ pub type Game {
   pub readonly computer: Hand,
   pub readonly to_move: Player,
   pub readonly slides_left: Size,
+  pub readonly has_flipped: Bool = false,
   rng: random.Rng,
 }
   claim @human.picture != @computer.picture
@@ -35,7 +37,7 @@ pub type Game {
 pub fn Game.new(take rng: random.Rng, first: Player, distances: Distances) -> Game {
   claim distances.to(result.human.picture, result.tray) == 2
   claim distances.to(result.computer.picture, result.tray) == 2
-  claim result.human.score == 0 and result.computer.score == 0
+  claim result.human.score == 0 and result.computer.score == 0 and not result.has_flipped
   claim result.tray.last_slide is none  // No slide is barred at the start.
   claim result.to_move == first and result.slides_left == slides_per_game
 
@@ -92,6 +94,7 @@ pub fn Game.play(edit self, pushed: Cell, distances: Distances) {
   proved require @tray.allows(pushed) and @outcome() is none
   claim @tray == (old @tray).after(pushed)
   claim @to_move != old @to_move and @slides_left == old @slides_left - 1
+  claim @has_flipped == old @has_flipped
   claim is_settled(old @human, @human, @tray) and is_settled(old @computer, @computer, @tray)
   claim @human.picture == old @human.picture
     or is_fairest(@human.picture, @computer.picture, @tray, distances)
@@ -112,6 +115,24 @@ pub fn Game.after(self, pushed: Cell, distances: Distances) -> Game {
   var next = self
   next.play(pushed, distances)
   next
+}
+
+// The last two refusals keep the claims on Game, which a mirror image could otherwise break.
+pub fn Game.flip_refusal(self) -> FlipRefusal? {
+  if @has_flipped { return :used }
+
+  mirrored = @human.picture.mirrored()
+  if mirrored == @human.picture { return :ends_match }
+  if mirrored == @computer.picture { return :same_as_rival }
+  if mirrored.is_in(@tray) { :already_shown } else { none }
+}
+
+// Turns the player's picture into its mirror image.
+pub fn Game.flip(edit self) {
+  proved require @flip_refusal() is none
+
+  @human.picture = @human.picture.mirrored()
+  @has_flipped = true
 }
 
 // A picture that has appeared scores one point and is replaced. Any other is kept.

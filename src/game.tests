@@ -1,3 +1,5 @@
+import ./samples { at }
+
 test "both players start equally far from their pictures" {
   distances = Distances.new()
   for seed in 0..500 {
@@ -55,4 +57,42 @@ test outcome_of {
   1, 0, 0  => :won(:human)
   1, 2, 0  => :won(:computer)
   0, 0, 0  => :drawn
+}
+
+// The tray below shows neither this picture nor its mirror image.
+const absent = Picture { first: :mesh, corner: :dots, last: :ring }
+
+// A game in which the computer wants `absent`.
+fn holding(picture: Picture, has_flipped: Bool = false) -> Game {
+  var tray = Tray.new()
+  for name in ["c5", "e5", "e3", "c3"] { tray = tray.after(at(name)) }
+
+  Game {
+    tray,
+    human: Hand { picture },
+    computer: Hand { picture: absent },
+    to_move: :human,
+    slides_left: slides_per_game,
+    has_flipped,
+    rng: random.new(1),
+  }
+}
+
+test "a flip swaps the ends of the player's picture, once" {
+  var game = holding(Picture { first: :mesh, corner: :dots, last: :stripes })
+  expect game.flip_refusal() is none
+  game.flip()
+  expect game.human.picture == Picture { first: :stripes, corner: :dots, last: :mesh }
+  expect game.computer.picture == absent and game.flip_refusal() == :used
+}
+
+test "a flip is refused for its picture, unless it's been used" {
+  (picture, refusal) = each(
+    (Picture { first: :mesh, corner: :dots, last: :mesh }, FlipRefusal.ends_match),
+    (Picture { first: :ring, corner: :dots, last: :mesh }, FlipRefusal.same_as_rival),
+    (Picture { first: :ring, corner: :stripes, last: :dots }, FlipRefusal.already_shown),
+  )
+  expect not picture.is_in(holding(picture).tray)
+  expect holding(picture).flip_refusal() == refusal
+  expect holding(picture, has_flipped: true).flip_refusal() == :used
 }

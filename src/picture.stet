@@ -8,6 +8,8 @@ import ./tray { Pattern, Tray }
 // order, and mirroring it doesn't.
 pub data Picture { first: Pattern, corner: Pattern, last: Pattern }
 
+pub fn Picture.mirrored(self) -> Picture { Picture { first: @last, corner: @corner, last: @first } }
+
 // The cells of three tiles that are meant for a picture, which needn't be together yet.
 pub data Group { first: Cell, corner: Cell, last: Cell }
 

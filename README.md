@@ -36,11 +36,14 @@ If every slide were yours, b1 b5 would make your picture.
 - A picture counts anywhere in the tray, turned any way but not mirrored. It scores for its owner,
   no matter who slid, and is replaced by a new one.
 - The first to make 3 pictures wins, or else whoever is ahead after 30 turns each.
+- `flip` turns your picture into its mirror image, once a game, and costs no turn. It's refused if
+  that's the same picture, the computer's, or one that the tray already shows.
 - `hint` says how far away both pictures are, and a second `hint` suggests a slide.
 - `try c2 a2` shows where slides would lead, yours and the computer's alternately. It stops at the
   first that makes a picture or is the game's last.
 - `back` takes back your last turn and the computer's reply, and `back 3` takes back three. The same
-  slides then get the same replies and the same pictures.
+  slides then get the same replies and the same pictures. It returns to the very start of a turn, and
+  gives back any flip that you've made since.
 - `review` lists your turns, and says what you missed (see below).
 - The other commands are `show`, `help` and `quit`.
 - After the verdict you can still `review`, go `back` and play on, or `quit`.

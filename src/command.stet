@@ -13,6 +13,7 @@ pub type Command =
   | hint
   | show
   | review
+  | flip
   | imagine(words: Text)
   | back(turns: TurnCount)
   | slide(word: Text)
@@ -28,6 +29,7 @@ pub fn Command.parse(line: Str) -> Command {
     ("hint" | "h", "") => :hint
     ("show" | "", "") => :show
     ("review", "") => :review
+    ("flip", "") => :flip
     ("try", _) => if rest.is_empty() { :unknown } else { :imagine(rest) }
     ("back", "") => :back(1)
     ("back", _) => if parse_count(rest) is some(turns) { :back(turns) } else { :unknown }

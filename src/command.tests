@@ -4,6 +4,8 @@ test Command.parse {
   "  "             => :show
   "REVIEW"         => :review
   "review 3"       => :unknown
+  " FLIP "         => :flip
+  "flip 1"         => :unknown
   "C2"             => :slide("c2")
   "c2 c5"          => :unknown
   " TRY \t C2 zz " => :imagine("c2 zz")

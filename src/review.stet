@@ -5,7 +5,8 @@ import ./grid { Cell }
 import ./judge { Fault }
 import ./view
 
-// There's no reply if the player's slide ended the game.
+// `before` is the game that the slide was made in, so it comes after any flip. There's no reply if
+// the player's slide ended the game.
 pub data PlayedTurn { before: Game, slide: Cell, reply: Cell?, after: Game }
   where before.outcome() is none and before.to_move == :human and before.tray.allows(slide)
 

@@ -5,7 +5,7 @@ import random
 import ./command { Command, TurnCount, read_slide, unknown_message }
 import ./computer { Level, is_sound }
 import ./distances { Distances }
-import ./game { Game, Outcome, Player, pictures_to_win, slides_per_game }
+import ./game { FlipRefusal, Game, Outcome, Player, pictures_to_win, slides_per_game }
 import ./grid { Cell }
 import ./hints
 import ./review { PlayedTurn }
@@ -20,15 +20,16 @@ pub type Session {
   distances: Distances,
   computer_rng: random.Rng,
   history: List<Checkpoint> = [],  // There's one for each of the player's turns that still stands.
+  before_flip: Game? = none,       // The game as this turn began, if the player has flipped since.
   turns_taken_back: Int = 0,
-  was_nudged: Bool = false,  // The player has had a hint in this turn.
+  was_nudged: Bool = false,  // The player has had a hint in this position.
   pub readonly has_quit: Bool = false,
   output: List<Text> = [],
 }
 
 // A turn, and the computer's random numbers from before it. With the game from before it, which
 // holds those for later deals, they're all that decides how play goes on.
-data Checkpoint { turn: PlayedTurn, computer_rng: random.Rng }
+data Checkpoint { turn: PlayedTurn, before_flip: Game?, computer_rng: random.Rng }
 
 pub fn Session.new(seed: u64, level: Level, first: Player, style: Style) -> Session {
   claim result.level == level and result.awaits_player() and result.follows_history()
@@ -65,7 +66,7 @@ fn Session.respond_in_play(edit self, typed: Command) {
   proved require @follows_history()
   claim @awaits_player()
   claim @follows_history() and identical(@state_after(0), (old self).state_after(0))
-  claim typed is :back(_) | :slide(_) or @has_same_play(old self)
+  claim typed is :back(_) | :slide(_) | :flip or @has_same_play(old self)
 
   match typed {
     :quit => @has_quit = true
@@ -73,6 +74,7 @@ fn Session.respond_in_play(edit self, typed: Command) {
     :hint => @say_hint()
     :show => @say_position()
     :review => @say_review()
+    :flip => @flip()
     :imagine(words) => @say_trial(words)
     :back(turns) => @go_back(turns)
     :slide(word) => return @play_turn(word)
@@ -113,7 +115,19 @@ fn Session.play_turn(edit self, word: Str) {
   @slide(pushed)
   reply = @advance()
   turn = PlayedTurn { before, slide: pushed, reply, after: @game }
-  @history.push(Checkpoint { turn, computer_rng })
+  @history.push(Checkpoint { turn, before_flip: @before_flip.take(), computer_rng })
+}
+
+fn Session.flip(edit self) {
+  if @game.flip_refusal() is some(refusal) {
+    return @say("You can't flip your picture: {reason(refusal)}.")
+  }
+
+  @before_flip = @game
+  @game.flip()
+  @was_nudged = false
+  @say("You flip your picture.")
+  @say_position()
 }
 
 fn Session.go_back(edit self, turns: TurnCount) {
@@ -125,7 +139,8 @@ fn Session.go_back(edit self, turns: TurnCount) {
   if turns > @history.size { return @say("You can't go back that far.") }
 
   kept = @history.size - turns
-  @game = @history[kept].turn.before
+  @game = @history[kept].before_flip else @history[kept].turn.before
+  @before_flip = none
   @computer_rng = @history[kept].computer_rng
   @history.truncate(kept)
   @turns_taken_back += turns
@@ -203,6 +218,7 @@ fn Session.say_help(edit self) {
     "",
     "  c2     push that tile, and those in front of it, into the gap",
     "         (but never back against the previous slide)",
+    "  flip   turn your picture into its mirror image, once a game",
     "  hint   say how far the pictures are, and the second time, suggest a slide",
     "  try    show where slides would lead, as in try c2 c5",
     "  back   take back your last turn, or several, as in back 3",
@@ -239,4 +255,11 @@ table verdict(outcome: Outcome) -> Str {
   :won(:human)    => "You win!"
   :won(:computer) => "The computer wins."
   :drawn          => "It's a draw."
+}
+
+table reason(refusal: FlipRefusal) -> Str {
+  :used          => "you've used your flip"
+  :ends_match    => "it would be the same"
+  :same_as_rival => "it would be the same as the computer's"
+  :already_shown => "the tray already shows its mirror image"
 }

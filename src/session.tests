@@ -287,6 +287,7 @@ test "after the verdict, anything but review, back and quit only repeats the pro
     expect session.ask(line) == [last_prompt]
   }
 
+  expect session.ask("flip") == [last_prompt]
   expect session.ask("review").last_items(2) == ["6. a4 (0-3)", last_prompt]
   expect session.ask("back 7") == ["You can't go back that far.", last_prompt]
   expect session.ask(each("quit", " Q ")).is_empty() and session.has_quit
@@ -375,4 +376,56 @@ test "a review faults no slide that it listed as better" {
   }
 
   expect tried > 50
+}
+
+test "a flip costs no turn, draws the new position, and restarts the hints" {
+  var session = start(5)
+  prompt = session.ask("hint").last()
+  lines = session.ask("flip")
+  expect lines == ["You flip your picture."] + session.ask("show") and lines.last() == prompt
+  expect session.ask("hint")[0] == "Your picture is 1 slide away, and the computer's is 2."
+  expect session.ask("flip")[0] == "You can't flip your picture: you've used your flip."
+  expect session.ask("hint")[0] == "Try c5. It makes your picture."
+  expect session.ask("c5").has("Your picture is made!")
+  expect session.ask("flip")[0] == "You can't flip your picture: you've used your flip."
+}
+
+test "a refused flip gets its reason, and changes nothing" {
+  (seed, why) = each(
+    (1, "it would be the same"),
+    (16, "it would be the same as the computer's"),
+    (8, "the tray already shows its mirror image"),
+  )
+  var session = start(u64(seed))
+  position = session.ask("show")
+  prompt = position[position.size - 1]
+  _ = session.ask("hint")
+  expect session.ask("flip") == ["You can't flip your picture: {why}.", prompt]
+  expect session.ask("show") == position and not session.game.has_flipped
+  expect session.ask("hint")[0].starts_with("Try ")
+}
+
+test "going back undoes the flip of a turn that's taken back, and no earlier one" {
+  var session = start(5)
+  position = session.ask("show")
+  flipped = session.ask("flip")
+  expect session.ask("back")[0] == "You can't go back that far." and session.game.has_flipped
+  for _ in 0..2 { _ = session.ask(grid.name(session.game.tray.slides()[0])) }
+
+  _ = session.ask("back")
+  expect session.game.has_flipped
+  expect session.ask("back") == ["Took back 1 turn."] + position
+  expect session.ask("flip") == flipped
+}
+
+test "going back straight after a flip undoes it and the turn before" {
+  var session = start(76)
+  position = session.ask("show")
+  _ = session.ask("a5")
+  expect session.ask("flip")[0] == "You flip your picture."
+  expect session.ask("back") == ["Took back 1 turn."] + position and not session.game.has_flipped
+
+  // The next turn doesn't inherit that flip.
+  _ = session.ask("a5")
+  expect session.ask("back") == ["Took back 1 turn."] + position
 }

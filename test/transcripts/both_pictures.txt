@@ -6,6 +6,7 @@ or whoever is ahead after 30 turns each.
 
   c2     push that tile, and those in front of it, into the gap
          (but never back against the previous slide)
+  flip   turn your picture into its mirror image, once a game
   hint   say how far the pictures are, and the second time, suggest a slide
   try    show where slides would lead, as in try c2 c5
   back   take back your last turn, or several, as in back 3

@@ -63,6 +63,8 @@ Each line has the turn's number, your slide, any reply, and the score afterwards
 
     2. e4 d4 (0-1) Missed a block. Better: e2 e3
 
+If you flipped in that turn, "flip" comes before your slide, which is judged by the flipped picture.
+
 A slide *scores* if it makes your picture. It *blocks* if neither it nor any reply makes the
 computer's, and one that ends the game has no reply. It's a *trap* if, however you answer, the
 computer can make its picture appear, without yours appearing, within the next three slides (or

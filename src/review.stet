@@ -7,7 +7,7 @@ import ./view
 
 // `before` is the game that the slide was made in, so it comes after any flip. There's no reply if
 // the player's slide ended the game.
-pub data PlayedTurn { before: Game, slide: Cell, reply: Cell?, after: Game }
+pub data PlayedTurn { has_flip: Bool, before: Game, slide: Cell, reply: Cell?, after: Game }
   where before.outcome() is none and before.to_move == :human and before.tray.allows(slide)
 
 pub fn describe(turns: [PlayedTurn], distances: Distances) -> List<Text> {
@@ -20,7 +20,8 @@ pub fn describe(turns: [PlayedTurn], distances: Distances) -> List<Text> {
 }
 
 fn describe_turn(turn: PlayedTurn, distances: Distances) -> Text {
-  var line = grid.name(turn.slide)
+  var line = if turn.has_flip { "flip " } else { "" }
+  line.add(grid.name(turn.slide))
   if turn.reply is some(reply) { line.add(" {grid.name(reply)}") }
   line.add(" ({turn.after.human.score}-{turn.after.computer.score})")
   if judge.fault(turn.before, turn.slide, distances) is some(fault) {

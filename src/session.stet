@@ -114,7 +114,8 @@ fn Session.play_turn(edit self, word: Str) {
   computer_rng = @computer_rng
   @slide(pushed)
   reply = @advance()
-  turn = PlayedTurn { before, slide: pushed, reply, after: @game }
+  has_flip = @before_flip is not none
+  turn = PlayedTurn { has_flip, before, slide: pushed, reply, after: @game }
   @history.push(Checkpoint { turn, before_flip: @before_flip.take(), computer_rng })
 }
 

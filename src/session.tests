@@ -429,3 +429,13 @@ test "going back straight after a flip undoes it and the turn before" {
   _ = session.ask("a5")
   expect session.ask("back") == ["Took back 1 turn."] + position
 }
+
+test "a review lists a flip with its turn's slide, which it judges by the flipped picture" {
+  var session = Session.new(5, :hard, :human, :plain)
+  _ = session.ask("flip")
+  expect session.ask("review")[0] == "No turns yet."
+  expect session.reviewed("b3") == "1. flip b3 b4 (0-0) Missed a point. Better: c5"
+  expect session.reviewed("a4").starts_with("2. a4 ")
+  _ = session.ask("back 2")
+  expect session.reviewed("b3") == "1. b3 b5 (0-0)"
+}

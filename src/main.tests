@@ -122,3 +122,45 @@ test "the last slide is tried, reviewed and taken back" with scenarios {
     + "c3\nd5\nb3\nc4\ne1\na3\nc4\nc1\ne5\nd4\nc5\ne3\ntry a1 a2\na5\nreview\nback\na1\n"
   expect_transcript("--seed 21 --level easy --second", input, last_slide_transcript)
 }
+
+const flip_transcript: [u8] = embed "../test/transcripts/flip.txt"
+
+test "hints and try follow a flip" with scenarios {
+  input = "hint\nflip 1\ntry flip\n FLIP \nhint\nflip\nhint\ntry c5\nback\nreview\nshow\nquit\n"
+  expect_transcript("--seed 5", input, flip_transcript)
+}
+
+const refused_flip_transcript: [u8] = embed "../test/transcripts/refused_flip.txt"
+
+test "a refused flip is kept for a later picture" with scenarios {
+  input = "flip\na1\nd1\nflip\nhint\nreview\n"
+  expect_transcript("--seed 25 --level easy", input, refused_flip_transcript)
+}
+
+const flip_again_transcript: [u8] = embed "../test/transcripts/flip_again.txt"
+
+test "a flip is reviewed, taken back and made again" with scenarios {
+  input = "flip\nb3\nflip\nreview\nback\nb3\nreview\nback\nflip\nb3\nq\n"
+  expect_transcript("--seed 5 --level hard", input, flip_again_transcript)
+}
+
+const winning_flip_transcript: [u8] = embed "../test/transcripts/winning_flip.txt"
+
+test "a flip wins the game, and is taken back after the verdict" with scenarios {
+  input = "a1\ne1\ne5\na5\na1\nd4\nflip\nc1\nflip\nreview\nback\nhint\n"
+  expect_transcript("--seed 28 --level easy", input, winning_flip_transcript)
+}
+
+const flip_then_back_transcript: [u8] = embed "../test/transcripts/flip_then_back.txt"
+
+test "a flip is taken back before its slide" with scenarios {
+  input = "a5\nflip\nback\na5\nflip\na2\nreview\nback 2\nquit\n"
+  expect_transcript("--seed 76 --level easy", input, flip_then_back_transcript)
+}
+
+const earlier_flip_transcript: [u8] = embed "../test/transcripts/earlier_flip.txt"
+
+test "a flip stands when a later turn is taken back" with scenarios {
+  input = "flip\ne1\nb1\nreview\nback\nflip\nreview\nquit\n"
+  expect_transcript("--seed 5 --second", input, earlier_flip_transcript)
+}

@@ -439,3 +439,48 @@ test "a review lists a flip with its turn's slide, which it judges by the flippe
   _ = session.ask("back 2")
   expect session.reviewed("b3") == "1. b3 b5 (0-0)"
 }
+
+test "a game goes as if only the slides and the flip that still stand had been typed" {
+  var rng = random.new(4), flips = 0
+  for seed in 0..12 {
+    first = Player.all[seed % 2]
+    var session = start(u64(seed), first), standing = List<Text>()
+
+    // Where each turn begins in `standing`, up to the present one.
+    var turn_starts: List<Int> = [0]
+    for _ in 0..80 {
+      if session.game.outcome() is not none or rng.below(5) == 0 {
+        turns = rng.between(1, 4)
+        _ = session.ask("back {turns}")
+        if turns < turn_starts.size {
+          turn_starts.truncate(turn_starts.size - turns)
+          standing.truncate(turn_starts[turn_starts.size - 1])
+        }
+
+        continue
+      }
+
+      var direct = start(u64(seed), first)
+      for earlier in standing { _ = direct.ask(earlier) }
+
+      slides = session.game.tray.slides()
+      line = if rng.below(3) == 0 { "flip" } else { grid.name(slides[rng.below(slides.size)]) }
+      reply = session.ask(line)
+      expect without_total(reply) == direct.ask(line)
+      if rng.below(4) == 0 { expect session.ask("review") == direct.ask("review") }
+      if line != "flip" {
+        standing.push(line)
+        turn_starts.push(standing.size)
+        continue
+      }
+
+      expect reply[0].ends_with("you've used your flip.") == standing.has("flip")
+      if reply[0] == "You flip your picture." {
+        standing.push(line)
+        flips += 1
+      }
+    }
+  }
+
+  expect flips > 30
+}

@@ -120,25 +120,36 @@ checks all of its entries, and stops if one is wrong. That check is proved.
 - Otherwise the advised slide follows the same rules as the computer's. It passes up a point only
   for such a block, when you're behind and no slide both scores and blocks.
 
+**Flipping**
+- A flip swaps the two ends of your picture, and changes nothing else in the position.
+- At most one flip stands in a game, and your flip counts as used just while one does.
+- During play, a flip is refused just when it's used, the ends match, or the mirror image is the
+  computer's picture or already in the tray. A refused flip leaves the game as it was.
+
 **Going back**
-- Whatever you've typed, the game is the one that the slides that still stand lead to from its start.
-  That includes the random numbers behind the computer's slides and later pictures.
-- Going back drops just the last N turns, or none if there are fewer. No command but `back` or a slide
-  changes the game or its list of turns.
+- Whatever you've typed, the game is the one that the slides and the flip that still stand lead to
+  from its start. That includes the random numbers behind the computer's slides and later pictures.
+- Going back drops just the last N turns, and returns to before any flip in or after them. If there
+  are fewer, it leaves the game as it was. No command but `back`, `flip` or a slide changes the game
+  or its list of turns.
 
 **Reviews**
 - The best slides are exactly those of the groups above, and there's always one.
 - A slide is faulted just when it's neither one of them nor wins the game. The fault is the first
   that fits, and none of the better slides has it.
-- So no slide that's listed as better is faulted, and nor is the slide that a hint advises.
+- So no slide that's listed as better is faulted, and nor is the slide that a hint advises, unless
+  you flip after the hint.
 
 ## What's only tested
 The proofs stop at the game's state, and say nothing about what's read or printed.
 - Reading options and commands, that the slide that's made is the one you typed, and that a refused
   slide changes nothing.
 - All that `try` prints, which is compared with making its slides in real games.
-- A review's lines: their replies and scores, and the wording of faults and better slides.
-- The total of turns taken back, that hints restart after `back`, and the prompt after the verdict.
+- A review's lines: their flips, replies and scores, and the wording of faults and better slides.
+- The total of turns taken back, that hints restart after `back` and `flip`, and the prompt after
+  the verdict.
+- That the computer, hints and reviews don't reckon with a flip that you haven't made. Games that
+  were recorded before there was a `flip` still go the same way.
 - The drawing, the messages, and which tiles get brackets when a picture is made.
 - That hints give the right player's distance and route, and say what's true of that route and of
   the advised slide.

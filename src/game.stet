@@ -119,6 +119,15 @@ pub fn Game.after(self, pushed: Cell, distances: Distances) -> Game {
 
 // The last two refusals keep the claims on Game, which a mirror image could otherwise break.
 pub fn Game.flip_refusal(self) -> FlipRefusal? {
+  claim (result == :used) == @has_flipped
+  claim if not @has_flipped {
+    (result == :ends_match) == (@human.picture.first == @human.picture.last)
+      and (result == :same_as_rival) == is_mirror_image(@computer.picture, @human.picture)
+      and (result == :already_shown) == any shown: Picture {
+        is_mirror_image(shown, @human.picture) and shown.is_in(@tray)
+      }
+  }
+
   if @has_flipped { return :used }
 
   mirrored = @human.picture.mirrored()
@@ -130,9 +139,15 @@ pub fn Game.flip_refusal(self) -> FlipRefusal? {
 // Turns the player's picture into its mirror image.
 pub fn Game.flip(edit self) {
   proved require @flip_refusal() is none
+  claim is_mirror_image(@human.picture, old @human.picture) and @human.score == old @human.score
+  claim identical(self, Game { ..old self, human: @human, has_flipped: true })
 
   @human.picture = @human.picture.mirrored()
   @has_flipped = true
+}
+
+spec fn is_mirror_image(one: Picture, other: Picture) -> Bool {
+  one.corner == other.corner and one.first == other.last and one.last == other.first
 }
 
 // A picture that has appeared scores one point and is replaced. Any other is kept.

@@ -32,7 +32,7 @@ fn play(options: Options) {
     // Each line is read on the player's turn, or after the verdict.
     invariant session.awaits_player()
 
-    // The game is the one that the slides that still stand lead to.
+    // The game is the one that the slides and the flip that still stand lead to.
     invariant session.follows_history()
 
     for line in session.take_output() { Console.print(line) }

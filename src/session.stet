@@ -120,6 +120,16 @@ fn Session.play_turn(edit self, word: Str) {
 }
 
 fn Session.flip(edit self) {
+  proved require @game.outcome() is none and @game.to_move == :human
+  proved require @follows_history()
+  claim @follows_history() and identical(@state_after(0), (old self).state_after(0))
+  claim identical(@history, old @history) and identical(@computer_rng, old @computer_rng)
+  claim if (old @game).flip_refusal() is none {
+    @game.has_flipped
+  } else {
+    @has_same_play(old self)
+  }
+
   if @game.flip_refusal() is some(refusal) {
     return @say("You can't flip your picture: {reason(refusal)}.")
   }
@@ -136,6 +146,11 @@ fn Session.go_back(edit self, turns: TurnCount) {
   claim @follows_history() and identical(@state_after(0), (old self).state_after(0))
   claim @history.size == old @history.size - (if turns <= old @history.size { turns } else { 0 })
   claim identical(@history[..], (old @history)[..@history.size])
+  claim if turns <= old @history.size {
+    identical(@game, (old self).state_after(@history.size).game) and @before_flip is none
+  } else {
+    @has_same_play(old self)
+  }
 
   if turns > @history.size { return @say("You can't go back that far.") }
 

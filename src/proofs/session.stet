@@ -70,10 +70,7 @@ proof fn flips_are_remembered(session: Session, turns: Int) {
   require session.follows_history(), 0 <= turns <= session.history.size
   claim count_flips(session.history[..turns]) == Int(session.state_after(turns).game.has_flipped)
 
-  if turns > 0 {
-    flips_are_remembered(session, turns - 1)
-    prove session.follows_turn(turns - 1)
-  }
+  if turns > 0 { flips_are_remembered(session, turns - 1) }
 }
 
 spec fn count_flips(history: [Checkpoint]) -> Int {

@@ -78,9 +78,15 @@ fewer, if fewer remain). The best slides are the first of these groups that has 
 7. is legal
 
 Groups 2 and 3 are skipped when the computer has two points, you have fewer, some slide blocks, and
-it isn't the last slide. A slide gets a note unless it's one of the best, or itself wins the game.
+it isn't the last slide.
+
+A slide gets a note unless it's one of the best, or itself wins the game. The note is the first that
+fits: "Missed a point.", "Gave away a point.", "Missed a block." or "Walked into a trap."
 
 ## What's proved
+The proofs are about the game itself. That the line you type leads to the right action, and that
+what's printed is right, are only tested.
+
 **The tray**
 - It always holds six tiles of each pattern and exactly one gap.
 - No reply puts it back as it was before the previous slide, and there's always a legal slide.
@@ -93,16 +99,17 @@ it isn't the last slide. A slide gets a note unless it's one of the best, or its
 - A picture's distance is exactly the fewest legal slides that make it. The route that's worked out
   for a hint is legal, is that short, and makes the picture, if the game doesn't end first.
 
-The last two rest on the distance table. The search that fills it isn't proved. Instead the build
-checks all of its entries, and stops if one is wrong. That check is proved.
+The last two rest on a table of distances that's filled when the program is built. The search that
+fills it isn't proved. Instead the build checks every entry, and stops if one is wrong. That check is
+proved.
 
 **The game**
 - The two pictures always differ, and nobody holds one that the tray already shows.
 - After a slide, a picture that has appeared scores one point and is replaced. A player whose
   picture hasn't appeared keeps it, and their score.
 - There's always a new picture to deal.
-- Both players start with no points, two slides from their pictures. A later picture is the nearest
-  free one that's two or more slides away, if there is one.
+- Both players start with no points, two slides from their pictures. A later picture is two slides
+  away too, or else the nearest beyond that. It's one slide away only if there's no other to deal.
 - The game is over just when someone has 3 points or the slides run out, and the higher score wins.
 
 **The computer,** at every level
@@ -111,41 +118,43 @@ checks all of its entries, and stops if one is wrong. That check is proved.
   more than one slide away, it does.
 - Otherwise it neither finishes yours nor leaves it one slide away, if some slide avoids both. It
   finishes yours only if every slide does.
-- The session makes only such slides for it, and asks for them at the level that the session began
+- All of its slides in a game follow those rules, and it stays at the level that the game began
   with. A slide that you type is only ever made on your turn.
 
 **Hints**
-- When the computer needs one more picture and some slide blocks it, the advised slide doesn't let
-  it win with that picture, at once or in reply. This leaves out the game's last slide.
-- Otherwise the advised slide follows the same rules as the computer's. It passes up a point only
-  for such a block, when you're behind and no slide both scores and blocks.
+- Before the game's last slide, if the computer has two points and some slide blocks, the advised
+  slide doesn't give it a winning third, at once or in reply.
+- The advised slide follows the computer's rules above, from your side, with one exception. It may
+  pass up a point for that block, when you're behind and no slide both scores and blocks.
 
 **Flipping**
 - A flip swaps the two ends of your picture, and changes nothing else in the position.
-- At most one flip stands in a game, and your flip counts as used just while one does.
+- A game has at most one flip that you haven't taken back. Taking it back lets you flip again.
 - During play, a flip is refused just when it's used, the ends match, or the mirror image is the
   computer's picture or already in the tray. A refused flip leaves the game as it was.
 
 **Going back**
-- Whatever you've typed, the game is the one that the slides and the flip that still stand lead to
-  from its start. That includes the random numbers behind the computer's slides and later pictures.
-- Going back drops just the last N turns, and returns to before any flip in or after them. If there
-  are fewer, it leaves the game as it was. No command but `back`, `flip` or a slide changes the game
-  or its list of turns.
+- The game goes as if you'd typed only the slides and the flip that you haven't taken back. The
+  proved part is that it always matches a replay of its own record of them, down to the computer's
+  later slides and the pictures to come. That each slide you type adds just one turn to that record,
+  and loses nothing from it, is only tested.
+- Going back N turns drops just those turns, and any flip in or after them. If there are fewer than
+  N, it leaves the game as it was.
+- No command but `back`, `flip` or a slide changes the game or its record.
 
 **Reviews**
 - The best slides are exactly those of the groups above, and there's always one.
-- A slide is faulted just when it's neither one of them nor wins the game. The fault is the first
-  that fits, and none of the better slides has it.
-- So no slide that's listed as better is faulted, and nor is the slide that a hint advises, unless
-  you flip after the hint.
+- A slide is judged a mistake just when it isn't one of them and doesn't win the game. The mistake
+  is the first of the four that fits, and none of the best slides makes it.
+- The slide that a hint advises is never judged a mistake, unless you flip after the hint.
 
 ## What's only tested
-The proofs stop at the game's state, and say nothing about what's read or printed.
-- Reading options and commands, that the slide that's made is the one you typed, and that a refused
-  slide changes nothing.
+- Reading options and commands, and doing what they ask: that the slide that's made is the one you
+  typed, that `back 3` goes back three turns, and that `flip` leads to a flip.
+- That a refused slide changes nothing.
 - All that `try` prints, which is compared with making its slides in real games.
-- A review's lines: their flips, replies and scores, and the wording of faults and better slides.
+- A review's lines: their flips, replies and scores, and that each prints the right note and better
+  slides for the slide that you made.
 - The total of turns taken back, that hints restart after `back` and `flip`, and the prompt after
   the verdict.
 - That the computer, hints and reviews don't reckon with a flip that you haven't made. Games that

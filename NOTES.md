@@ -1,10 +1,7 @@
 # Notes
 
 ## Open questions
-- **May I flip into the computer's picture, or into one that the tray already shows?** The ticket for
-  `flip` refuses neither, but both would break rule 6. So here they're refused, after the ticket's
-  two reasons, with "it would be the same as the computer's" and "the tray already shows its mirror
-  image". Like any refused flip, they don't use it up.
+None.
 
 ## Rules that always hold
 1. The tray always holds the same tiles and exactly one gap.
@@ -37,6 +34,9 @@
 - Hints and refused lines cost no turn, and don't change how the computer plays.
 - A hint's route is a shortest one. The hint says so if it makes the computer's picture too, and
   gives no route that's longer than the slides left in the game.
+- A flip that would break rule 6 is refused with "it would be the same as the computer's" or "the
+  tray already shows its mirror image". Those come after the other two reasons, and like them don't
+  use the flip up.
 - A flip restarts the hints. `try`, `review`, a refused `back` and a refused flip don't.
 - A flip alone isn't a turn to take back. `back` straight after one undoes it and the turn before,
   and in the first turn it's refused, so the flip stands.

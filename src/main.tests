@@ -164,3 +164,10 @@ test "a flip stands when a later turn is taken back" with scenarios {
   input = "flip\ne1\nb1\nreview\nback\nflip\nreview\nquit\n"
   expect_transcript("--seed 5 --second", input, earlier_flip_transcript)
 }
+
+const clinch_transcript: [u8] = embed "../test/transcripts/clinch.txt"
+
+test "a hint advises a clinch, and a review faults passing it up" with scenarios {
+  input = "e5\ne2\na2\nc1\nhint\nhint\nd2\nreview\nback\nd4\nreview\n"
+  expect_transcript("--seed 553", input, clinch_transcript)
+}

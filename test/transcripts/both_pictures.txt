@@ -235,5 +235,5 @@ The game is over. Type review, back or quit.
 5. e1 c1 (1-1)
 6. a1 a3 (2-1)
 7. a4 b4 (2-1)
-8. b2 e2 (3-2) Missed a point. Better: d4 e4
+8. b2 e2 (3-2)
 The game is over. Type review, back or quit.

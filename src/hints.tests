@@ -1,6 +1,6 @@
 import ./game { Player }
 import ./grid { Cell }
-import ./samples { at, game_after }
+import ./samples { at, careless_turns, game_after }
 
 test "following the advice beats the easy computer, and its promises come true" {
   distances = Distances.new()
@@ -181,4 +181,41 @@ test "advice passes up a point that would let the computer win" {
   expect lines[1..] == ["Making your picture now would hand the computer its winning one."]
   game.play(at(lines[0][4..6]), distances)
   expect game.outcome() is none and distances.to(game.computer.picture, game.tray) > 1
+}
+
+// The slide makes no picture, and the real computer then takes a point that brings the player's
+// third with it, and loses.
+fn wins_by_computers_point(game: Game, slide: Cell, distances: Distances) -> Bool {
+  var next = game.after(slide, distances), rng = random.new(0)
+  if next.outcome() is not none or next.computer != game.computer { return false }
+
+  next.play(computer.choose(next, :easy, distances, edit rng), distances)
+  next.computer.score > game.computer.score
+    and next.human.score == 3
+    and next.outcome() == :won(:human)
+}
+
+test "a win that the computer's own point brings is never faulted, or passed up by a hint" {
+  set_time_limit(120s)
+  distances = Distances.new()
+  var advised_wins = 0, quicker_wins = 0
+  for game in careless_turns(300, distances).filter(game => game.human.score == 2) {
+    wins = game.tray.slides().filter(slide => wins_by_computers_point(game, slide, distances))
+    if wins.is_empty() { continue }
+
+    expect wins.all(slide => judge.fault(game, slide, distances) is none)
+    lines = advice(game, distances)
+    advised = at(lines[0][4..6])
+    if game.after(advised, distances).outcome() == :won(:human) {
+      quicker_wins += 1
+      continue
+    }
+
+    expect wins.has(advised)
+    expect lines
+      == ["Try {grid.name(advised)}. The computer will take its point, and that wins you the game."]
+    advised_wins += 1
+  }
+
+  expect advised_wins > 10 and quicker_wins > 0
 }

@@ -57,6 +57,15 @@ fn model_is_trap(game: Game, slide: Cell) -> Bool {
   })
 }
 
+fn model_clinches(game: Game, slide: Cell) -> Bool {
+  if game.human.score != 2 or game.computer.score >= 2 { return false }
+  if model_scores(game, slide) or model_gives(game, slide) { return false }
+
+  next = played(game, slide)
+  points = model_replies(next).filter(reply => model_gives(next, reply))
+  not points.is_empty() and points.all(reply => model_scores(next, reply))
+}
+
 // The number of the first group that has any slides, and its slides.
 fn model_best(game: Game) -> (Int, List<Cell>) {
   legal = game.tray.slides()
@@ -70,6 +79,7 @@ fn model_best(game: Game) -> (Int, List<Cell>) {
     scoring.filter(slide => blocking.has(slide)),
     scoring.filter(slide => not skips and not model_gives(game, slide)),
     scoring.filter(_ => not skips),
+    legal.filter(slide => model_clinches(game, slide)),
     blocking.filter(slide => not model_is_trap(game, slide)),
     blocking,
     legal.filter(slide => not model_gives(game, slide)),
@@ -77,11 +87,13 @@ fn model_best(game: Game) -> (Int, List<Cell>) {
     if not group.is_empty() { return (index + 1, group) }
   }
 
-  (7, legal)
+  (8, legal)
 }
 
 fn model_fault(game: Game, slide: Cell, best: [Cell]) -> Fault? {
   if best.has(slide) or played(game, slide).outcome() == :won(:human) { return none }
+  if model_clinches(game, slide) { return none }
+  if best.all(other => model_clinches(game, other)) { return :missed_point }
   if best.all(other => model_scores(game, other)) and not model_scores(game, slide) {
     return :missed_point
   }
@@ -104,10 +116,11 @@ test "the best slides and the faults are those of a plain model" {
       found = fault(game, slide, distances)
       expect found == model_fault(game, slide, best)
       if found is some(kind) { faults.add(kind) }
-      excused_wins += Int(found is none and not best.has(slide))
+      is_won = played(game, slide).outcome() == :won(:human)
+      excused_wins += Int(found is none and not best.has(slide) and is_won)
       passed_points += Int(group > 3 and model_scores(game, slide))
     }
   }
 
-  expect groups.size == 7 and faults.size == 4 and excused_wins > 0 and passed_points > 0
+  expect groups.size == 8 and faults.size == 4 and excused_wins > 0 and passed_points > 0
 }

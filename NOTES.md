@@ -34,6 +34,8 @@ None.
 - Hints and refused lines cost no turn, and don't change how the computer plays.
 - A hint's route is a shortest one. The hint says so if it makes the computer's picture too, and
   gives no route that's longer than the slides left in the game.
+- When the best slides clinch, a hint is one line, with no route: "Try d4. The computer will take its
+  point, and that wins you the game." The last slide has no reply, so it can't clinch.
 - A flip that would break rule 6 is refused with "it would be the same as the computer's" or "the
   tray already shows its mirror image". Those come after the other two reasons, and like them don't
   use the flip up.

@@ -68,20 +68,24 @@ If you flipped in that turn, "flip" comes before your slide, which is judged by 
 A slide *scores* if it makes your picture. It *blocks* if neither it nor any reply makes the
 computer's, and one that ends the game has no reply. It's a *trap* if, however you answer, the
 computer can make its picture appear, without yours appearing, within the next three slides (or
-fewer, if fewer remain). The best slides are the first of these groups that has any:
+fewer, if fewer remain). It *clinches* if you have two points, the computer has fewer, it makes no
+picture, some reply makes the computer's, and every such reply makes yours too. The computer always
+takes its point, so a clinch wins. The best slides are the first of these groups that has any:
 1. scores and blocks
 2. scores, without making the computer's picture
 3. scores
-4. blocks, and isn't a trap
-5. blocks
-6. doesn't make the computer's picture
-7. is legal
+4. clinches
+5. blocks, and isn't a trap
+6. blocks
+7. doesn't make the computer's picture
+8. is legal
 
 Groups 2 and 3 are skipped when the computer has two points, you have fewer, some slide blocks, and
 it isn't the last slide.
 
-A slide gets a note unless it's one of the best, or itself wins the game. The note is the first that
-fits: "Missed a point.", "Gave away a point.", "Missed a block." or "Walked into a trap."
+A slide gets a note unless it's one of the best, wins the game or clinches. The note is the first
+that fits: "Missed a point.", "Gave away a point.", "Missed a block." or "Walked into a trap." If the
+best slides clinch, it's always "Missed a point."
 
 ## What's proved
 The proofs are about the game itself. That the line you type leads to the right action, and that
@@ -124,8 +128,8 @@ proved.
 **Hints**
 - Before the game's last slide, if the computer has two points and some slide blocks, the advised
   slide doesn't give it a winning third, at once or in reply.
-- The advised slide follows the computer's rules above, from your side, with one exception. It may
-  pass up a point for that block, when you're behind and no slide both scores and blocks.
+- The advised slide follows the computer's rules above, from your side, unless it clinches. It may
+  also pass up a point for that block, when you're behind and no slide both scores and blocks.
 
 **Flipping**
 - A flip swaps the two ends of your picture, and changes nothing else in the position.
@@ -144,7 +148,7 @@ proved.
 
 **Reviews**
 - The best slides are exactly those of the groups above, and there's always one.
-- A slide is judged a mistake just when it isn't one of them and doesn't win the game. The mistake
+- A slide is judged a mistake just when it isn't one of them, and doesn't win or clinch. The mistake
   is the first of the four that fits, and none of the best slides makes it.
 - The slide that a hint advises is never judged a mistake, unless you flip after the hint.
 

@@ -21,6 +21,10 @@ pub fn advice(game: Game, distances: Distances) -> List<Text> {
   proved require game.outcome() is none and game.to_move == :human
 
   slide = advised_slide(game, distances)
+  if judge.clinches(game, slide) {
+    return ["Try {grid.name(slide)}. The computer will take its point, and that wins you the game."]
+  }
+
   effect = computer.effect(Turn.new(game), slide)
   ends_game = game.after(slide, distances).outcome() is not none
   var lines: List<Text> = ["Try {grid.name(slide)}. {explain(effect, ends_game)}"]
@@ -33,8 +37,8 @@ pub fn advice(game: Game, distances: Distances) -> List<Text> {
   lines
 }
 
-// The slide that the hard computer would make, unless that loses the game for the sake of a point,
-// and so isn't one of the best.
+// The slide that the hard computer would make, unless that isn't one of the best. It pays no heed
+// to the score.
 fn advised_slide(game: Game, distances: Distances) -> Cell {
   proved require game.outcome() is none and game.to_move == :human
   claim game.tray.allows(result)
@@ -48,7 +52,10 @@ fn advised_slide(game: Game, distances: Distances) -> Cell {
   }
 
   // A point is only passed up for a block that has to be made, and that no scoring slide makes.
-  claim is_sound(Turn.new(game), result) or is_needed_block(game, result)
+  // A block is only passed up for a point or a clinch.
+  claim is_sound(Turn.new(game), result)
+    or is_needed_block(game, result)
+    or judge.clinches(game, result)
 
   var rng = random.new(0)  // Asking twice gives the same answer.
   slide = computer.choose(game, :hard, distances, edit rng)
@@ -76,7 +83,10 @@ spec fn is_needed_block(game: Game, slide: Cell) -> Bool {
 proof fn best_slide_can_stand_in(game: Game, sound: Cell, best: Cell) {
   require game.outcome() is none, game.to_move == :human
   require is_sound(Turn.new(game), sound), judge.is_best(game, best)
-  claim judge.is_best(game, sound) or is_sound(Turn.new(game), best) or is_needed_block(game, best)
+  claim judge.is_best(game, sound)
+    or is_sound(Turn.new(game), best)
+    or is_needed_block(game, best)
+    or judge.clinches(game, best)
 }
 
 // The computer hasn't won, and no reply gives it a winning score.

@@ -57,6 +57,8 @@ test "advice names the hard computer's slide, and the route if that's longer" {
   distances = Distances.new()
   for game in sample_turns(2, distances) {
     lines = advice(game, distances)
+    if wins_by_computers_point(game, at(lines[0][4..6]), distances) { continue }
+
     var rng = random.new(0)
     expect at(lines[0][4..6]) == computer.choose(game, :hard, distances, edit rng)
 
@@ -112,6 +114,10 @@ fn model_explanation(game: Game, advised: Cell) -> Str {
 
   if tray.slides().all(slide => its.is_in(tray.after(slide))) {
     return "Every slide makes the computer's picture."
+  }
+
+  if wins_by_computers_point(game, advised, Distances.new()) {
+    return "The computer will take its point, and that wins you the game."
   }
 
   if game.slides_left == 1 {

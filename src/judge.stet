@@ -61,6 +61,21 @@ fn can_force(game: Game, tray: Tray, mover: Player, slides: Int) -> Bool {
   mover == :human
 }
 
+// The computer always takes its point, and here that would make the player's third picture too.
+pub fn clinches(game: Game, slide: Cell) -> Bool {
+  if not game.tray.allows(slide) or game.slides_left <= 1 { return false }
+
+  tray = game.tray.after(slide)
+  game.computer.score < game.human.score == pictures_to_win - 1
+    and not game.human.picture.is_in(tray)
+    and not game.computer.picture.is_in(tray)
+    and is_one_slide_away(game.computer.picture, tray)
+    and tray.slides().all(reply => {
+      next = tray.after(reply)
+      game.human.picture.is_in(next) or not game.computer.picture.is_in(next)
+    })
+}
+
 // The computer's next point would win, even if the player scored first, and some slide stops it. On
 // the last slide, though, a point is the only way to catch up.
 fn must_block(game: Game) -> Bool {
@@ -72,10 +87,10 @@ fn must_block(game: Game) -> Bool {
     and game.tray.slides().any(slide => merits(game, slide).blocks)
 }
 
-// The first of the seven groups that a slide is in. Lower is better.
+// The first of the eight groups that a slide is in. Lower is better.
 fn group(game: Game, slide: Cell, is_block_needed: Bool) -> Int {
   proved require game.tray.allows(slide) and game.outcome() is none
-  claim result <= 7
+  claim result <= 8
   claim if is_block_needed == skips_points(game) { result == first_group(game, slide) }
 
   found = merits(game, slide)
@@ -84,11 +99,12 @@ fn group(game: Game, slide: Cell, is_block_needed: Bool) -> Int {
     return if found.gives_point { 3 } else { 2 }
   }
 
+  if clinches(game, slide) { return 4 }
   if found.blocks {
-    return if found.is_trap { 5 } else { 4 }
+    return if found.is_trap { 6 } else { 5 }
   }
 
-  if found.gives_point { 7 } else { 6 }
+  if found.gives_point { 8 } else { 7 }
 }
 
 pub fn best_slides(game: Game) -> List<Cell> {
@@ -98,7 +114,7 @@ pub fn best_slides(game: Game) -> List<Cell> {
 
   is_block_needed = must_block(game)
   slides = game.tray.slides()
-  var best = List<Cell>(), best_group = 7
+  var best = List<Cell>(), best_group = 8
   for at, slide in slides {
     invariant every seen: Cell {
       best.has(seen) == (slides[..at].has(seen) and first_group(game, seen) == best_group)
@@ -120,15 +136,17 @@ pub fn best_slides(game: Game) -> List<Cell> {
   best
 }
 
-// Returns none for a best slide, and for one that wins the game.
+// Returns none for a best slide, and for one that wins the game or clinches it.
 pub fn fault(game: Game, slide: Cell, distances: Distances) -> Fault? {
   proved require game.tray.allows(slide) and game.outcome() is none
   claim (result is none)
-    == (is_best(game, slide) or game.after(slide, distances).outcome() == :won(:human))
+    == (is_best(game, slide)
+      or game.after(slide, distances).outcome() == :won(:human)
+      or clinches(game, slide))
   claim if result is not none {
     (result == :missed_point)
       == (not scores(game, slide)
-        and any other: Cell { is_best(game, other) and scores(game, other) })
+        and any other: Cell { is_best(game, other) and earns_point(game, other) })
   }
 
   claim if result == :gave_point { not gives_nothing(game, slide) }
@@ -142,10 +160,12 @@ pub fn fault(game: Game, slide: Cell, distances: Distances) -> Fault? {
 
   best = best_slides(game)
   if best.has(slide) or game.after(slide, distances).outcome() == :won(:human) { return none }
+  if clinches(game, slide) { return none }
 
-  proof best_slides_score_alike(game, best[0])
+  proof best_slides_earn_alike(game, best[0])
   played = merits(game, slide)
-  if merits(game, best[0]).scores and not played.scores { return :missed_point }
+  had_point = merits(game, best[0]).scores or clinches(game, best[0])
+  if had_point and not played.scores { return :missed_point }
   if played.gives_point { return :gave_point }
   if played.blocks { :trapped } else { :missed_block }
 }

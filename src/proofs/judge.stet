@@ -5,6 +5,10 @@ spec fn scores(game: Game, slide: Cell) -> Bool {
   game.tray.allows(slide) and game.human.picture.is_in(game.tray.after(slide))
 }
 
+spec fn earns_point(game: Game, slide: Cell) -> Bool {
+  scores(game, slide) or clinches(game, slide)
+}
+
 spec fn gives_nothing(game: Game, slide: Cell) -> Bool {
   game.tray.allows(slide) and not game.computer.picture.is_in(game.tray.after(slide))
 }
@@ -56,6 +60,7 @@ pub spec fn is_best(game: Game, chosen: Cell) -> Bool {
     return scores(game, chosen)
   }
 
+  if any slide: Cell { clinches(game, slide) } { return clinches(game, chosen) }
   if any slide: Cell { blocks(game, slide) and not is_trap(game, slide) } {
     return blocks(game, chosen) and not is_trap(game, chosen)
   }
@@ -67,7 +72,7 @@ pub spec fn is_best(game: Game, chosen: Cell) -> Bool {
 
 spec fn avoids(game: Game, slide: Cell, found: Fault) -> Bool {
   match found {
-    :missed_point => scores(game, slide)
+    :missed_point => earns_point(game, slide)
     :gave_point => gives_nothing(game, slide)
     :missed_block => blocks(game, slide)
     :trapped => not is_trap(game, slide)
@@ -79,9 +84,10 @@ spec fn first_group(game: Game, slide: Cell) -> Int {
   if scores(game, slide) and blocks(game, slide) { return 1 }
   if scores(game, slide) and gives_nothing(game, slide) and not skips_points(game) { return 2 }
   if scores(game, slide) and not skips_points(game) { return 3 }
-  if blocks(game, slide) and not is_trap(game, slide) { return 4 }
-  if blocks(game, slide) { return 5 }
-  if gives_nothing(game, slide) { 6 } else { 7 }
+  if clinches(game, slide) { return 4 }
+  if blocks(game, slide) and not is_trap(game, slide) { return 5 }
+  if blocks(game, slide) { return 6 }
+  if gives_nothing(game, slide) { 7 } else { 8 }
 }
 
 proof fn best_is_first_group(game: Game, best: Cell) {
@@ -96,9 +102,9 @@ proof fn best_is_first_group(game: Game, best: Cell) {
   }
 }
 
-proof fn best_slides_score_alike(game: Game, best: Cell) {
+proof fn best_slides_earn_alike(game: Game, best: Cell) {
   require is_best(game, best)
   claim every other: Cell {
-    if is_best(game, other) { scores(game, other) == scores(game, best) }
+    if is_best(game, other) { earns_point(game, other) == earns_point(game, best) }
   }
 }

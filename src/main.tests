@@ -171,3 +171,17 @@ test "a hint advises a clinch, and a review faults passing it up" with scenarios
   input = "e5\ne2\na2\nc1\nhint\nhint\nd2\nreview\nback\nd4\nreview\n"
   expect_transcript("--seed 553", input, clinch_transcript)
 }
+
+const forced_win_transcript: [u8] = embed "../test/transcripts/forced_win.txt"
+
+test "a hint finds a forced win that ends with both pictures" with scenarios {
+  input = "e1\ne4\na5\nc1\nd2\nb4\na5\nd5\ne1\na1\nd2\nhint\nhint\n"
+  expect_transcript("--seed 228 --level easy", input, forced_win_transcript)
+}
+
+const forced_loss_transcript: [u8] = embed "../test/transcripts/forced_loss.txt"
+
+test "a hint avoids a forced loss that ends with both pictures" with scenarios {
+  input = "a5\nb1\ne1\nd5\na5\nb1\ne2\nd5\na1\ne1\ne5\na2\nb1\nc2\nb4\nhint\nhint\n"
+  expect_transcript("--seed 365 --level hard --second", input, forced_loss_transcript)
+}

@@ -1,0 +1,199 @@
+Two Pictures, One Gap (level easy, seed 228)
+
+Make your picture appear anywhere in the tray, turned any way but not mirrored.
+It counts no matter who slid, and you get a new one. The first to make 3 wins,
+or whoever is ahead after 30 turns each.
+
+  c2     push that tile, and those in front of it, into the gap
+         (but never back against the previous slide)
+  flip   turn your picture into its mirror image, once a game
+  hint   say how far the pictures are, and the second time, suggest a slide
+  try    show where slides would lead, as in try c2 c5
+  back   take back your last turn, or several, as in back 3
+  review list your turns, and say what you missed
+  show   draw the tray again
+  help   print these rules
+  quit   leave the game
+
+    a   b   c   d   e
+  +--------------------+     Your picture, any way up (0 of 3 made)
+1 |     ##  ()  ..  .. |      ##  ..      ##  ##          ##      ..
+2 | //  ()  ##  ..  // |      ##              ..      ..  ##      ##  ##
+3 | ##  //  //  ##  // |
+4 | ()  //  ##  ..  .. |     The computer's picture, any way up (0 of 3 made)
+5 | ()  ##  ()  ..  () |      ..  //      ()  ..          ()      //
+  +--------------------+      ()              //      //  ..      ..  ()
+
+Your slide (30 turns left): a2 a3 a4 a5 b1 c1 d1 e1
+You push e1 left.
+The computer pushes e3 up.
+
+    a   b   c   d   e
+  +--------------------+     Your picture, any way up (0 of 3 made)
+1 | ##  ()  ..  ..  // |      ##  ..      ##  ##          ##      ..
+2 | //  ()  ##  ..  // |      ##              ..      ..  ##      ##  ##
+3 | ##  //  //  ##     |
+4 | ()  //  ##  ..  .. |     The computer's picture, any way up (0 of 3 made)
+5 | ()  ##  ()  ..  () |      ..  //      ()  ..          ()      //
+  +--------------------+      ()              //      //  ..      ..  ()
+
+Your slide (29 turns left): a3 b3 c3 d3 e4 e5
+You push e4 up.
+The computer pushes e5 up.
+
+    a   b   c   d   e
+  +--------------------+     Your picture, any way up (0 of 3 made)
+1 | ##  ()  ..  ..  // |      ##  ..      ##  ##          ##      ..
+2 | //  ()  ##  ..  // |      ##              ..      ..  ##      ##  ##
+3 | ##  //  //  ##  .. |
+4 | ()  //  ##  ..  () |     The computer's picture, any way up (0 of 3 made)
+5 | ()  ##  ()  ..     |      ..  //      ()  ..          ()      //
+  +--------------------+      ()              //      //  ..      ..  ()
+
+Your slide (28 turns left): a5 b5 c5 d5
+You push a5 right.
+
+    a   b   c   d   e
+  +--------------------+
+1 | ##  ()  ..  ..  // |
+2 | //  ()  ##  ..  // |
+3 | ##  //  //  ##  .. |
+4 | ()  // [##][..] () |
+5 |     () [##] ()  .. |
+  +--------------------+
+
+Your picture is made!
+The computer pushes a1 down.
+
+    a   b   c   d   e
+  +--------------------+     Your picture, any way up (1 of 3 made)
+1 |     ()  ..  ..  // |      ##  //      ##  ##          ##      //
+2 | ##  ()  ##  ..  // |      ##              //      //  ##      ##  ##
+3 | //  //  //  ##  .. |
+4 | ##  //  ##  ..  () |     The computer's picture, any way up (0 of 3 made)
+5 | ()  ()  ##  ()  .. |      ..  //      ()  ..          ()      //
+  +--------------------+      ()              //      //  ..      ..  ()
+
+Your slide (27 turns left): b1 c1 d1 e1
+You push c1 left.
+The computer pushes d1 left.
+
+    a   b   c   d   e
+  +--------------------+     Your picture, any way up (1 of 3 made)
+1 | ()  ..  ..      // |      ##  //      ##  ##          ##      //
+2 | ##  ()  ##  ..  // |      ##              //      //  ##      ##  ##
+3 | //  //  //  ##  .. |
+4 | ##  //  ##  ..  () |     The computer's picture, any way up (0 of 3 made)
+5 | ()  ()  ##  ()  .. |      ..  //      ()  ..          ()      //
+  +--------------------+      ()              //      //  ..      ..  ()
+
+Your slide (26 turns left): d2 d3 d4 d5 e1
+You push d2 up.
+The computer pushes d4 up.
+
+    a   b   c   d   e
+  +--------------------+     Your picture, any way up (1 of 3 made)
+1 | ()  ..  ..  ..  // |      ##  //      ##  ##          ##      //
+2 | ##  ()  ##  ##  // |      ##              //      //  ##      ##  ##
+3 | //  //  //  ..  .. |
+4 | ##  //  ##      () |     The computer's picture, any way up (0 of 3 made)
+5 | ()  ()  ##  ()  .. |      ..  //      ()  ..          ()      //
+  +--------------------+      ()              //      //  ..      ..  ()
+
+Your slide (25 turns left): a4 b4 c4 d5 e4
+You push b4 right.
+The computer pushes a4 right.
+
+    a   b   c   d   e
+  +--------------------+     Your picture, any way up (1 of 3 made)
+1 | ()  ..  ..  ..  // |      ##  //      ##  ##          ##      //
+2 | ##  ()  ##  ##  // |      ##              //      //  ##      ##  ##
+3 | //  //  //  ..  .. |
+4 |     ##  //  ##  () |     The computer's picture, any way up (0 of 3 made)
+5 | ()  ()  ##  ()  .. |      ..  //      ()  ..          ()      //
+  +--------------------+      ()              //      //  ..      ..  ()
+
+Your slide (24 turns left): a1 a2 a3 a5
+You push a5 up.
+The computer pushes b5 left.
+
+    a   b   c   d   e
+  +--------------------+     Your picture, any way up (1 of 3 made)
+1 | ()  ..  ..  ..  // |      ##  //      ##  ##          ##      //
+2 | ##  ()  ##  ##  // |      ##              //      //  ##      ##  ##
+3 | //  //  //  ..  .. |
+4 | ()  ##  //  ##  () |     The computer's picture, any way up (0 of 3 made)
+5 | ()      ##  ()  .. |      ..  //      ()  ..          ()      //
+  +--------------------+      ()              //      //  ..      ..  ()
+
+Your slide (23 turns left): b1 b2 b3 b4 c5 d5 e5
+You push d5 left.
+
+    a   b   c   d   e
+  +--------------------+
+1 | ()  ..  ..  ..  // |
+2 | ##  ()  ##  ##  // |
+3 | //  //  //  ..  .. |
+4 | () [##][//] ##  () |
+5 | () [##] ()      .. |
+  +--------------------+
+
+Your picture is made!
+The computer pushes e5 left.
+
+    a   b   c   d   e
+  +--------------------+     Your picture, any way up (2 of 3 made)
+1 | ()  ..  ..  ..  // |      ..  ()      //  ..          //      ()
+2 | ##  ()  ##  ##  // |      //              ()      ()  ..      ..  //
+3 | //  //  //  ..  .. |
+4 | ()  ##  //  ##  () |     The computer's picture, any way up (0 of 3 made)
+5 | ()  ##  ()  ..     |      ..  //      ()  ..          ()      //
+  +--------------------+      ()              //      //  ..      ..  ()
+
+Your slide (22 turns left): e1 e2 e3 e4
+You push e1 down.
+The computer pushes b1 right.
+
+    a   b   c   d   e
+  +--------------------+     Your picture, any way up (2 of 3 made)
+1 | ()      ..  ..  .. |      ..  ()      //  ..          //      ()
+2 | ##  ()  ##  ##  // |      //              ()      ()  ..      ..  //
+3 | //  //  //  ..  // |
+4 | ()  ##  //  ##  .. |     The computer's picture, any way up (0 of 3 made)
+5 | ()  ##  ()  ..  () |      ..  //      ()  ..          ()      //
+  +--------------------+      ()              //      //  ..      ..  ()
+
+Your slide (21 turns left): a1 b2 b3 b4 b5
+You push a1 right.
+The computer pushes a2 up.
+
+    a   b   c   d   e
+  +--------------------+     Your picture, any way up (2 of 3 made)
+1 | ##  ()  ..  ..  .. |      ..  ()      //  ..          //      ()
+2 |     ()  ##  ##  // |      //              ()      ()  ..      ..  //
+3 | //  //  //  ..  // |
+4 | ()  ##  //  ##  .. |     The computer's picture, any way up (0 of 3 made)
+5 | ()  ##  ()  ..  () |      ..  //      ()  ..          ()      //
+  +--------------------+      ()              //      //  ..      ..  ()
+
+Your slide (20 turns left): a3 a4 a5 b2 c2 d2 e2
+You push d2 left.
+The computer pushes d1 down.
+
+    a   b   c   d   e
+  +--------------------+     Your picture, any way up (2 of 3 made)
+1 | ##  ()  ..      .. |      ..  ()      //  ..          //      ()
+2 | ()  ##  ##  ..  // |      //              ()      ()  ..      ..  //
+3 | //  //  //  ..  // |
+4 | ()  ##  //  ##  .. |     The computer's picture, any way up (0 of 3 made)
+5 | ()  ##  ()  ..  () |      ..  //      ()  ..          ()      //
+  +--------------------+      ()              //      //  ..      ..  ()
+
+Your slide (19 turns left): a1 b1 c1 e1
+Your picture is 3 slides away, and the computer's is 3.
+Type hint again for a slide.
+Your slide (19 turns left): a1 b1 c1 e1
+Try a1. The computer can't make its picture in reply.
+If every slide were yours, a1 a2 e2 would make the computer's picture on the way to yours.
+Your slide (19 turns left): a1 b1 c1 e1
+You left the game. The score is you 2, computer 0.

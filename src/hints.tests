@@ -225,3 +225,60 @@ test "a win that the computer's own point brings is never faulted, or passed up 
 
   expect advised_wins > 10 and quicker_wins > 0
 }
+
+// This makes the slides in real games, and reads the scores.
+fn model_forces(
+  game: Game,
+  slide: Cell,
+  winner: Player,
+  slides: Int,
+  distances: Distances,
+) -> Bool {
+  next = game.after(slide, distances)
+  if next.human != game.human or next.computer != game.computer {
+    return next.hand(winner).score == 3 and next.hand(winner.rival()).score < 3
+  }
+
+  if slides == 1 or next.outcome() is not none { return false }
+  if next.to_move == winner {
+    next.tray.slides().any(reply => model_forces(next, reply, winner, slides - 1, distances))
+  } else {
+    next.tray.slides().all(reply => model_forces(next, reply, winner, slides - 1, distances))
+  }
+}
+
+const never_ends = 9
+
+// How many slides it takes `winner` to be sure of the game, this one included.
+fn model_length(game: Game, slide: Cell, winner: Player, distances: Distances) -> Int {
+  if game.hand(winner).score < 2 { return never_ends }
+  if winner == :human and wins_by_computers_point(game, slide, distances) { return 2 }
+  for slides in 1..=8 {
+    if model_forces(game, slide, winner, slides, distances) { return slides }
+  }
+
+  never_ends
+}
+
+test "a hint advises the quickest win, or else the slowest loss, that a review wouldn't fault" {
+  set_time_limit(120s)
+  distances = Distances.new()
+  var wins = Set<Int>(), losses = Set<Int>()
+  for game in careless_turns(150, distances) {
+    if max(game.human.score, game.computer.score) < 2 { continue }
+
+    advised = at(advice(game, distances)[0][4..6])
+    allowed = game.tray.slides().filter(slide => judge.fault(game, slide, distances) is none)
+    expect allowed.has(advised)
+
+    win = model_length(game, advised, :human, distances)
+    expect win == allowed.map(slide => model_length(game, slide, :human, distances)).min()
+    wins.add(win)
+
+    loss = model_length(game, advised, :computer, distances)
+    expect loss == allowed.map(slide => model_length(game, slide, :computer, distances)).max()
+    losses.add(loss)
+  }
+
+  expect wins.size == 9 and losses.size == 9
+}

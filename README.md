@@ -58,6 +58,15 @@ If every slide were yours, b1 b5 would make your picture.
 
 Tiles are colored on a terminal, unless `NO_COLOR` is set.
 
+## Hints
+A win or a loss is *forced* if the winner can ensure, against any legal slides, that the next slide
+to make any picture leaves them alone with three points. Hints look for that within eight slides,
+counting the one that they advise, or within fewer if fewer remain. They don't see one that takes
+longer.
+
+Among the slides that a review wouldn't fault, a hint advises the quickest clinch (see below) or
+forced win. Failing that, it avoids a forced loss, or else puts it off longest.
+
 ## Reviews
 Each line has the turn's number, your slide, any reply, and the score afterwards, yours first.
 

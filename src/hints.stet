@@ -2,12 +2,16 @@
 import random
 import ./computer { Effect, holds_off_rival, is_sound, scores }
 import ./distances { Distances }
+import ./force
 import ./game { Game, pictures_to_win }
 import ./grid { Cell }
 import ./judge
 import ./picture { Picture }
 import ./search { Turn }
 import ./tray { Tray }
+
+// A clinch wins on the computer's reply.
+const clinch_slides = 2
 
 // Says how far away the pictures are, and leaves the slide to be found.
 pub fn nudge(game: Game, distances: Distances) -> List<Text> {
@@ -37,7 +41,7 @@ pub fn advice(game: Game, distances: Distances) -> List<Text> {
   lines
 }
 
-// The slide that the hard computer would make, unless that isn't one of the best. It pays no heed
+// The slide that the hard computer would make, unless another is more promising. It pays no heed
 // to the score.
 fn advised_slide(game: Game, distances: Distances) -> Cell {
   proved require game.outcome() is none and game.to_move == :human
@@ -59,16 +63,38 @@ fn advised_slide(game: Game, distances: Distances) -> Cell {
 
   var rng = random.new(0)  // Asking twice gives the same answer.
   slide = computer.choose(game, :hard, distances, edit rng)
-  best = judge.best_slides(game)
-  advised = if best.has(slide) {
+  promising = most_promising(game)
+  advised = if promising.has(slide) {
     slide
   } else {
-    computer.best_by_search(best, game, :hard, distances)
+    computer.best_by_search(promising, game, :hard, distances)
   }
 
   proof best_slide_can_stand_in(game, slide, advised)
   proof blocking_or_winning_survives(game, advised, distances)
   advised
+}
+
+// Those of the best slides that have the best prospect.
+fn most_promising(game: Game) -> List<Cell> {
+  proved require game.outcome() is none
+  claim result.size > 0 and every slide in result { game.tray.allows(slide) }
+
+  best = judge.best_slides(game)
+  top = best.map(slide => prospect(game, slide)).max() else panic("there's always a best slide")
+  best.filter(slide => prospect(game, slide) == top)
+}
+
+// Above 0 for a sure win, and higher if it's quicker. Below 0 for a forced loss, and lower if it's
+// quicker.
+fn prospect(game: Game, slide: Cell) -> Int {
+  proved require game.tray.allows(slide)
+
+  too_late = force.horizon + 1
+  if judge.clinches(game, slide) { return too_late - clinch_slides }
+  if force.slides_to_win(game, slide, :human) is some(slides) { return too_late - slides }
+  if force.slides_to_win(game, slide, :computer) is some(slides) { return slides - too_late }
+  0
 }
 
 spec fn is_needed_block(game: Game, slide: Cell) -> Bool {

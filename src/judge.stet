@@ -3,9 +3,9 @@ part proofs/judge
 
 import ./computer { is_one_slide_away }
 import ./distances { Distances }
-import ./game { Game, Player, pictures_to_win }
+import ./force { can_force, is_forced }
+import ./game { Game, pictures_to_win }
 import ./grid { Cell }
-import ./tray { Tray }
 
 // A trap has to close within this many slides after the player's.
 const trap_slides = 3
@@ -24,41 +24,13 @@ fn merits(game: Game, slide: Cell) -> Merits {
   takes_point = game.human.picture.is_in(tray)
   gives_point = game.computer.picture.is_in(tray)
   has_reply = game.slides_left > 1 and game.human.score + Int(takes_point) < pictures_to_win
+  later_slides = min(trap_slides, game.slides_left - 1)
   Merits {
     scores: takes_point,
     gives_point,
     blocks: not gives_point and not (has_reply and is_one_slide_away(game.computer.picture, tray)),
-    is_trap: can_force(game, tray, :computer, min(trap_slides, game.slides_left - 1)),
+    is_trap: can_force(:computer_point, game, tray, :computer, later_slides),
   }
-}
-
-// However the player answers, the computer's picture can be made within `slides`, and without the
-// player's appearing.
-fn can_force(game: Game, tray: Tray, mover: Player, slides: Int) -> Bool {
-  claim result == is_forced(game, tray, mover, slides)
-
-  if game.human.picture.is_in(tray) { return false }
-  if game.computer.picture.is_in(tray) { return true }
-  if slides <= 0 { return false }
-
-  choices = tray.slides()
-  for at, slide in choices {
-    invariant every seen in choices[..at] {
-      is_forced(game, tray.after(seen), mover.rival(), slides - 1) == (mover == :human)
-    }
-
-    is_forcing = can_force(game, tray.after(slide), mover.rival(), slides - 1)
-    if mover == :computer and is_forcing { return true }
-    if mover == :human and not is_forcing { return false }
-  }
-
-  prove every slide: Cell {
-    if tray.allows(slide) {
-      is_forced(game, tray.after(slide), mover.rival(), slides - 1) == (mover == :human)
-    }
-  }
-
-  mover == :human
 }
 
 // The computer always takes its point, and here that would make the player's third picture too.

@@ -1,3 +1,4 @@
+import ./game { Player }
 import ./samples { at, careless_turns, game_after }
 
 fn fault_after(seed: u64, first: Player, slides: Str, slide: Str) -> Fault? {

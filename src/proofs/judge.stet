@@ -22,20 +22,13 @@ spec fn blocks(game: Game, slide: Cell) -> Bool {
 spec fn is_trap(game: Game, slide: Cell) -> Bool {
   opaque
   game.tray.allows(slide)
-    and is_forced(game, game.tray.after(slide), :computer, min(3, game.slides_left - 1))
-}
-
-spec fn is_forced(game: Game, tray: Tray, mover: Player, slides: Int) -> Bool {
-  decreases max(slides, 0)
-
-  not game.human.picture.is_in(tray)
-    and (game.computer.picture.is_in(tray)
-      or (slides > 0 and mover == :computer and any slide: Cell {
-        tray.allows(slide) and is_forced(game, tray.after(slide), :human, slides - 1)
-      })
-      or (slides > 0 and mover == :human and every slide: Cell {
-        if tray.allows(slide) { is_forced(game, tray.after(slide), :computer, slides - 1) }
-      }))
+    and is_forced(
+      :computer_point,
+      game,
+      game.tray.after(slide),
+      :computer,
+      min(3, game.slides_left - 1),
+    )
 }
 
 spec fn skips_points(game: Game) -> Bool {

@@ -1,0 +1,94 @@
+// Works out what a player can make sure of, against any legal slides. Nobody knows the pictures
+// that are yet to be dealt, so a line of play ends at the first slide that makes one.
+import ./game { Game, Player, pictures_to_win }
+import ./grid { Cell }
+import ./tray { Tray }
+
+// A forced win has to come within this many slides, the player's first one included.
+pub const horizon = 8
+
+// What the next slide to make any picture has to bring about.
+pub type Goal = computer_point | win(Player)
+
+fn Goal.player(self) -> Player {
+  match self {
+    :computer_point => :computer
+    :win(player) => player
+  }
+}
+
+pub fn Goal.is_met(self, game: Game, tray: Tray) -> Bool {
+  match self {
+    :computer_point => game.computer.picture.is_in(tray) and not game.human.picture.is_in(tray)
+    :win(player) =>
+      reaches_three(game, player, tray) and not reaches_three(game, player.rival(), tray)
+  }
+}
+
+fn reaches_three(game: Game, player: Player, tray: Tray) -> Bool {
+  hand = game.hand(player)
+  hand.score == pictures_to_win - 1 and hand.picture.is_in(tray)
+}
+
+pub fn shows_picture(game: Game, tray: Tray) -> Bool {
+  game.human.picture.is_in(tray) or game.computer.picture.is_in(tray)
+}
+
+pub spec fn is_forced(goal: Goal, game: Game, tray: Tray, mover: Player, slides: Int) -> Bool {
+  decreases max(slides, 0)
+
+  if shows_picture(game, tray) or slides <= 0 { return goal.is_met(game, tray) }
+  if mover == goal.player() {
+    any slide: Cell {
+      tray.allows(slide) and is_forced(goal, game, tray.after(slide), mover.rival(), slides - 1)
+    }
+  } else {
+    every slide: Cell {
+      if tray.allows(slide) {
+        is_forced(goal, game, tray.after(slide), mover.rival(), slides - 1)
+      }
+    }
+  }
+}
+
+// However the other player answers, the goal can be met within `slides`.
+pub fn can_force(goal: Goal, game: Game, tray: Tray, mover: Player, slides: Int) -> Bool {
+  claim result == is_forced(goal, game, tray, mover, slides)
+
+  if shows_picture(game, tray) { return goal.is_met(game, tray) }
+  if slides <= 0 { return false }
+
+  is_defending = mover != goal.player()
+  choices = tray.slides()
+  for at, slide in choices {
+    invariant every seen in choices[..at] {
+      is_forced(goal, game, tray.after(seen), mover.rival(), slides - 1) == is_defending
+    }
+
+    is_forcing = can_force(goal, game, tray.after(slide), mover.rival(), slides - 1)
+    if is_forcing and not is_defending { return true }
+    if is_defending and not is_forcing { return false }
+  }
+
+  prove every slide: Cell {
+    if tray.allows(slide) {
+      is_forced(goal, game, tray.after(slide), mover.rival(), slides - 1) == is_defending
+    }
+  }
+
+  is_defending
+}
+
+// The fewest slides in which `winner` can force a win, counting this one of the player's.
+pub fn slides_to_win(game: Game, slide: Cell, winner: Player) -> Int? {
+  proved require game.tray.allows(slide)
+
+  if game.hand(winner).score != pictures_to_win - 1 { return none }
+
+  tray = game.tray.after(slide)
+  for later in 0..min(horizon, game.slides_left) {
+    if can_force(:win(winner), game, tray, :computer, later) { return later + 1 }
+  }
+
+  none
+}

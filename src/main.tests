@@ -185,3 +185,17 @@ test "a hint avoids a forced loss that ends with both pictures" with scenarios {
   input = "a5\nb1\ne1\nd5\na5\nb1\ne2\nd5\na1\ne1\ne5\na2\nb1\nc2\nb4\nhint\nhint\n"
   expect_transcript("--seed 365 --level hard --second", input, forced_loss_transcript)
 }
+
+const win_over_draw_transcript: [u8] = embed "../test/transcripts/win_over_draw.txt"
+
+test "at 2-2, a hint passes up the draw for a forced win" with scenarios {
+  input = "d3\na5\ne5\na3\nhint\nhint\na5\nreview\n"
+  expect_transcript("--seed 8193 --level easy", input, win_over_draw_transcript)
+}
+
+const draw_transcript: [u8] = embed "../test/transcripts/draw.txt"
+
+test "at 2-2, a hint says that it draws, and a review allows playing on" with scenarios {
+  input = "e4\na4\nc2\ne5\na1\ne1\ne5\nb4\nhint\nhint\na2\nreview\nback\ne2\nreview\n"
+  expect_transcript("--seed 530 --level hard", input, draw_transcript)
+}

@@ -1,6 +1,6 @@
 import ./game { Player }
 import ./grid { Cell }
-import ./samples { at, careless_turns, game_after }
+import ./samples { at, careless_turns, drawable_turns, game_after }
 
 test "following the advice beats the easy computer, and its promises come true" {
   distances = Distances.new()
@@ -103,6 +103,10 @@ fn model_explanation(game: Game, advised: Cell) -> Str {
   mine = game.human.picture
   its = game.computer.picture
   if mine.is_in(tray.after(advised)) {
+    if its.is_in(tray.after(advised)) and game.human.score == 2 and game.computer.score == 2 {
+      return "It makes both pictures, and draws the game."
+    }
+
     if its.is_in(tray.after(advised)) { return "It makes your picture, but the computer's too." }
     has_reply = game.slides_left > 1 and game.human.score < 2
     if has_reply and computer.is_one_slide_away(its, tray.after(advised)) {
@@ -260,7 +264,22 @@ fn model_length(game: Game, slide: Cell, winner: Player, distances: Distances) -
   never_ends
 }
 
-test "a hint advises the quickest win, or else the slowest loss, that a review wouldn't fault" {
+// Expects that no slide wins sooner than the advised one, and that none that a review allows loses
+// later. Returns how long its win and its loss take.
+fn expect_best_prospect(game: Game, advised: Cell, distances: Distances) -> (Int, Int) {
+  legal = game.tray.slides()
+  allowed = legal.filter(slide => judge.fault(game, slide, distances) is none)
+  expect allowed.has(advised)
+
+  win = model_length(game, advised, :human, distances)
+  expect win == legal.map(slide => model_length(game, slide, :human, distances)).min()
+
+  loss = model_length(game, advised, :computer, distances)
+  expect loss == allowed.map(slide => model_length(game, slide, :computer, distances)).max()
+  (win, loss)
+}
+
+test "a hint advises the quickest win, or else the slowest loss that a review wouldn't fault" {
   set_time_limit(120s)
   distances = Distances.new()
   var wins = Set<Int>(), losses = Set<Int>()
@@ -268,17 +287,37 @@ test "a hint advises the quickest win, or else the slowest loss, that a review w
     if max(game.human.score, game.computer.score) < 2 { continue }
 
     advised = at(advice(game, distances)[0][4..6])
-    allowed = game.tray.slides().filter(slide => judge.fault(game, slide, distances) is none)
-    expect allowed.has(advised)
-
-    win = model_length(game, advised, :human, distances)
-    expect win == allowed.map(slide => model_length(game, slide, :human, distances)).min()
+    (win, loss) = expect_best_prospect(game, advised, distances)
     wins.add(win)
-
-    loss = model_length(game, advised, :computer, distances)
-    expect loss == allowed.map(slide => model_length(game, slide, :computer, distances)).max()
     losses.add(loss)
   }
 
   expect wins.size >= 7 and wins.has(8) and losses.size >= 6
+}
+
+test "at 2-2, a hint draws just when it can't win, and says which it does" {
+  set_time_limit(120s)
+  distances = Distances.new()
+  var draws = 0, wins = 0
+  for game in drawable_turns(distances) {
+    lines = advice(game, distances)
+    advised = at(lines[0][4..6])
+    opening = "Try {grid.name(advised)}."
+    (win, _) = expect_best_prospect(game, advised, distances)
+    if win == never_ends {
+      expect game.after(advised, distances).outcome() == :drawn
+      expect lines == ["{opening} It makes both pictures, and draws the game."]
+      draws += 1
+    } else if win == 1 {
+      expect lines == ["{opening} It makes your picture."]
+    } else {
+      expect lines == [
+        "{opening} The computer can't make its picture in reply.",
+        "Making your picture now would only draw.",
+      ]
+      wins += 1
+    }
+  }
+
+  expect draws > 3 and wins > 0
 }

@@ -1,5 +1,5 @@
 import ./game { Player }
-import ./samples { at, careless_turns, game_after }
+import ./samples { at, careless_turns, drawable_turns, game_after }
 
 fn fault_after(seed: u64, first: Player, slides: Str, slide: Str) -> Fault? {
   fault(game_after(seed, first, slides), at(slide), Distances.new())
@@ -94,6 +94,10 @@ fn model_best(game: Game) -> (Int, List<Cell>) {
 fn model_fault(game: Game, slide: Cell, best: [Cell]) -> Fault? {
   if best.has(slide) or played(game, slide).outcome() == :won(:human) { return none }
   if model_clinches(game, slide) { return none }
+  is_drawn = game.human.score == 2
+    and game.computer.score == 2
+    and best.all(other => model_scores(game, other) and model_gives(game, other))
+  if is_drawn and model_blocks(game, slide) and not model_is_trap(game, slide) { return none }
   if best.all(other => model_clinches(game, other)) { return :missed_point }
   if best.all(other => model_scores(game, other)) and not model_scores(game, slide) {
     return :missed_point
@@ -109,7 +113,7 @@ test "the best slides and the faults are those of a plain model" {
   set_time_limit(120s)
   distances = Distances.new()
   var groups = Set<Int>(), faults = Set<Fault>(), excused_wins = 0, passed_points = 0
-  for game in careless_turns(150, distances) {
+  for game in careless_turns(150, distances) + drawable_turns(distances) {
     (group, best) = model_best(game)
     expect best_slides(game) == best
     groups.add(group)

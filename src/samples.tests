@@ -45,3 +45,13 @@ pub fn careless_turns(games: Int, distances: Distances) -> List<Game> {
 
   turns
 }
+
+// The rare turns at 2-2 in which some slide makes both pictures.
+pub fn drawable_turns(distances: Distances) -> List<Game> {
+  careless_turns(3000, distances).filter(game => {
+    game.human.score == 2 and game.computer.score == 2 and game.tray.slides().any(slide => {
+      next = game.after(slide, distances)
+      next.human.score == 3 and next.computer.score == 3
+    })
+  })
+}

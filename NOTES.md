@@ -24,6 +24,8 @@ None.
 11. At most one flip stands in a game, and it changes nothing in the position but my picture.
 12. A game without a flip goes as it would if there were no such command. The computer never flips,
     and neither it, a hint nor a review reckons with a flip that I haven't made.
+13. A hint never passes up a clinch or a forced win, except for a win that's as quick.
+14. The computer pays no heed to the score, and nor does a hint while nobody has two points.
 
 ## Other rules
 - Both players start two slides from their pictures. A later picture is also two slides away, or the
@@ -38,6 +40,8 @@ None.
   gives no route that's longer than the slides left in the game.
 - When the best slides clinch, a hint is one line, with no route: "Try d4. The computer will take its
   point, and that wins you the game." The last slide has no reply, so it can't clinch.
+- At 2-2, a hint that draws says "It makes both pictures, and draws the game.", and one that passes
+  up the draw adds "Making your picture now would only draw." At other scores it mentions no draw.
 - A flip that would break rule 6 is refused with "it would be the same as the computer's" or "the
   tray already shows its mirror image". Those come after the other two reasons, and like them don't
   use the flip up.

@@ -65,7 +65,8 @@ counting the one that they advise, or within fewer if fewer remain. They don't s
 longer.
 
 Among the slides that a review wouldn't fault, a hint advises the quickest clinch (see below) or
-forced win. Failing that, it avoids a forced loss, or else puts it off longest.
+forced win. Failing that, it avoids a forced loss, or else puts it off longest. At 2-2, when the best
+slides make both pictures, it advises that draw unless another slide forces a win, and says which.
 
 ## Reviews
 Each line has the turn's number, your slide, any reply, and the score afterwards, yours first.
@@ -95,6 +96,9 @@ it isn't the last slide.
 A slide gets a note unless it's one of the best, wins the game or clinches. The note is the first
 that fits: "Missed a point.", "Gave away a point.", "Missed a block." or "Walked into a trap." If the
 best slides clinch, it's always "Missed a point."
+
+At 2-2, when the best slides make both pictures, you may play on. A slide that blocks and isn't a
+trap then gets no note, though "Better:" doesn't list it.
 
 ## What's proved
 The proofs are about the game itself. That the line you type leads to the right action, and that
@@ -138,7 +142,8 @@ proved.
 - Before the game's last slide, if the computer has two points and some slide blocks, the advised
   slide doesn't give it a winning third, at once or in reply.
 - The advised slide follows the computer's rules above, from your side, unless it clinches. It may
-  also pass up a point for that block, when you're behind and no slide both scores and blocks.
+  also pass up a point for that block, when you're behind and no slide both scores and blocks, or at
+  2-2 for a forced win.
 
 **Flipping**
 - A flip swaps the two ends of your picture, and changes nothing else in the position.
@@ -157,8 +162,9 @@ proved.
 
 **Reviews**
 - The best slides are exactly those of the groups above, and there's always one.
-- A slide is judged a mistake just when it isn't one of them, and doesn't win or clinch. The mistake
-  is the first of the four that fits, and none of the best slides makes it.
+- A slide is judged a mistake just when it isn't one of them, and doesn't win, clinch or play on
+  at 2-2 as above. The mistake is the first of the four that fits, and none of the best slides
+  makes it.
 - The slide that a hint advises is never judged a mistake, unless you flip after the hint.
 
 ## What's only tested

@@ -76,6 +76,9 @@ pub fn Game.hand(self, player: Player) -> Hand {
   if player == :human { @human } else { @computer }
 }
 
+// Either player's next point ends the game, and a point each draws it.
+pub fn Game.is_two_all(self) -> Bool { @human.score == @computer.score == pictures_to_win - 1 }
+
 // Returns none while the game is still going.
 pub fn Game.outcome(self) -> Outcome? {
   claim (result is none)

@@ -30,10 +30,16 @@ pub fn advice(game: Game, distances: Distances) -> List<Text> {
   }
 
   effect = computer.effect(Turn.new(game), slide)
+  if effect == :finishes_both and game.is_two_all() {
+    return ["Try {grid.name(slide)}. It makes both pictures, and draws the game."]
+  }
+
   ends_game = game.after(slide, distances).outcome() is not none
   var lines: List<Text> = ["Try {grid.name(slide)}. {explain(effect, ends_game)}"]
   if distances.to(game.human.picture, game.tray) > 1 {
     lines.push(describe_route(game, distances))
+  } else if effect == :safe and game.is_two_all() {
+    lines.push("Making your picture now would only draw.")
   } else if effect == :safe {
     lines.push("Making your picture now would hand the computer its winning one.")
   }
@@ -55,15 +61,16 @@ fn advised_slide(game: Game, distances: Distances) -> Cell {
     }
   }
 
-  // A point is only passed up for a block that has to be made, and that no scoring slide makes.
-  // A block is only passed up for a point or a clinch.
+  // A point is only passed up for a block that has to be made, and that no scoring slide makes, or
+  // at 2-2 for a forced win. A block is only passed up for a point or a clinch.
   claim is_sound(Turn.new(game), result)
     or is_needed_block(game, result)
     or judge.clinches(game, result)
+    or (game.is_two_all() and force.slides_to_win(game, result, :human) is not none)
 
   var rng = random.new(0)  // Asking twice gives the same answer.
   slide = computer.choose(game, :hard, distances, edit rng)
-  promising = most_promising(game)
+  promising = most_promising(game, distances)
   advised = if promising.has(slide) {
     slide
   } else {
@@ -75,14 +82,18 @@ fn advised_slide(game: Game, distances: Distances) -> Cell {
   advised
 }
 
-// Those of the best slides that have the best prospect.
-fn most_promising(game: Game) -> List<Cell> {
+// Of the slides that a review wouldn't fault, those with the best prospect. One that isn't among
+// the review's best has to do better than they do.
+fn most_promising(game: Game, distances: Distances) -> List<Cell> {
   proved require game.outcome() is none
   claim result.size > 0 and every slide in result { game.tray.allows(slide) }
 
   best = judge.best_slides(game)
-  top = best.map(slide => prospect(game, slide)).max() else panic("there's always a best slide")
-  best.filter(slide => prospect(game, slide) == top)
+  allowed = game.tray.slides().filter(slide => judge.fault(game, slide, distances) is none)
+  top = allowed.map(slide => prospect(game, slide)).max() else panic("a best slide has no fault")
+  promising = allowed.filter(slide => prospect(game, slide) == top)
+  promising_best = promising.filter(slide => best.has(slide))
+  if promising_best.is_empty() { promising } else { promising_best }
 }
 
 // Above 0 for a sure win, and higher if it's quicker. Below 0 for a forced loss, and lower if it's

@@ -108,13 +108,15 @@ pub fn best_slides(game: Game) -> List<Cell> {
   best
 }
 
-// Returns none for a best slide, and for one that wins the game or clinches it.
+// Returns none for a best slide, for one that wins the game or clinches it, and for one that safely
+// turns down a draw.
 pub fn fault(game: Game, slide: Cell, distances: Distances) -> Fault? {
   proved require game.tray.allows(slide) and game.outcome() is none
   claim (result is none)
     == (is_best(game, slide)
       or game.after(slide, distances).outcome() == :won(:human)
-      or clinches(game, slide))
+      or clinches(game, slide)
+      or declines_draw(game, slide))
   claim if result is not none {
     (result == :missed_point)
       == (not scores(game, slide)
@@ -136,7 +138,11 @@ pub fn fault(game: Game, slide: Cell, distances: Distances) -> Fault? {
 
   proof best_slides_earn_alike(game, best[0])
   played = merits(game, slide)
-  had_point = merits(game, best[0]).scores or clinches(game, best[0])
+  ideal = merits(game, best[0])
+  only_draws = game.is_two_all() and ideal.scores and ideal.gives_point
+  if only_draws and played.blocks and not played.is_trap { return none }
+
+  had_point = ideal.scores or clinches(game, best[0])
   if had_point and not played.scores { return :missed_point }
   if played.gives_point { return :gave_point }
   if played.blocks { :trapped } else { :missed_block }

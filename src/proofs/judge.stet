@@ -63,6 +63,17 @@ pub spec fn is_best(game: Game, chosen: Cell) -> Bool {
   game.tray.allows(chosen)
 }
 
+// At 2-2, the best slides make both pictures, and this one blocks and isn't a trap.
+spec fn declines_draw(game: Game, slide: Cell) -> Bool {
+  game.human.score == 2
+    and game.computer.score == 2
+    and blocks(game, slide)
+    and not is_trap(game, slide)
+    and every best: Cell {
+      if is_best(game, best) { scores(game, best) and not gives_nothing(game, best) }
+    }
+}
+
 spec fn avoids(game: Game, slide: Cell, found: Fault) -> Bool {
   match found {
     :missed_point => earns_point(game, slide)

@@ -199,3 +199,17 @@ test "at 2-2, a hint says that it draws, and a review allows playing on" with sc
   input = "e4\na4\nc2\ne5\na1\ne1\ne5\nb4\nhint\nhint\na2\nreview\nback\ne2\nreview\n"
   expect_transcript("--seed 530 --level hard", input, draw_transcript)
 }
+
+const lost_route_transcript: [u8] = embed "../test/transcripts/lost_route.txt"
+
+test "a hint's route stops at the slide that would lose" with scenarios {
+  input = "e1\na2\nc5\nb1\nhint\nhint\n"
+  expect_transcript("--seed 550 --second", input, lost_route_transcript)
+}
+
+const lost_at_end_of_route_transcript: [u8] = embed "../test/transcripts/lost_at_end_of_route.txt"
+
+test "a hint puts off a loss, and says that its route's last slide would lose" with scenarios {
+  input = "a1\nc3\na1\na3\na5\ne4\nd1\na2\ne1\na1\nb3\ne5\nhint\nhint\n"
+  expect_transcript("--seed 171 --level easy --second", input, lost_at_end_of_route_transcript)
+}

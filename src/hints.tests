@@ -68,9 +68,10 @@ test "advice names the hard computer's slide, and the route if that's longer" {
 }
 
 test "what advice says of its route comes true when the route is played" {
+  set_time_limit(120s)
   distances = Distances.new()
-  var too_long = 0, clear = 0, shared = 0
-  for start in sample_turns(40, distances) {
+  var too_long = 0, clear = 0, shared = 0, lost_early = 0, lost_at_end = 0
+  for start in sample_turns(40, distances) + drawable_turns(distances) {
     route = distances.route(start.human.picture, start.tray)
     line = describe_route(start, distances)
     if route.size > start.slides_left {
@@ -80,8 +81,19 @@ test "what advice says of its route comes true when the route is played" {
     }
 
     var game = copy start
+    var played = List<Cell>()
     for slide in route {
-      if game.outcome() is none { game.play(slide, distances) }
+      if game.outcome() is not none { break }
+      game.play(slide, distances)
+      played.push(slide)
+    }
+
+    // A hint can't know of a third point that takes a picture that's yet to be dealt.
+    if start.computer.score == 2 and game.computer.score == 3 and game.human.score < 3 {
+      slides = played.map(grid.name).join(" ")
+      expect line == "If every slide were yours, {slides} would give the computer the game."
+      if played == route { lost_at_end += 1 } else { lost_early += 1 }
+      continue
     }
 
     opening = "If every slide were yours, {route.map(grid.name).join(" ")} would make"
@@ -94,7 +106,7 @@ test "what advice says of its route comes true when the route is played" {
     }
   }
 
-  expect too_long > 5 and clear > 100 and shared > 20
+  expect too_long > 5 and clear > 100 and shared > 20 and lost_early > 0 and lost_at_end > 0
 }
 
 // What's true of the advised slide, worked out from the tray, the score and the clock.

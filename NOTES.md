@@ -37,7 +37,9 @@ None.
 - Among equally good slides, a hint advises the one that the hard computer would make in my place.
   A clinch counts as a win in two slides.
 - A hint's route is a shortest one. The hint says so if it makes the computer's picture too, and
-  gives no route that's longer than the slides left in the game.
+  gives no route that's longer than the slides left in the game. Otherwise it's cut at any slide,
+  even its last, that would leave the computer alone with three points: "If every slide were yours,
+  d5 would give the computer the game." Pictures that are yet to be dealt don't count toward that.
 - When the best slides clinch, a hint is one line, with no route: "Try d4. The computer will take its
   point, and that wins you the game." The last slide has no reply, so it can't clinch.
 - At 2-2, a hint that draws says "It makes both pictures, and draws the game.", and one that passes

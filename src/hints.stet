@@ -2,13 +2,11 @@
 import random
 import ./computer { Effect, holds_off_rival, is_sound, scores }
 import ./distances { Distances }
-import ./force
+import ./force { Goal }
 import ./game { Game, pictures_to_win }
 import ./grid { Cell }
 import ./judge
-import ./picture { Picture }
 import ./search { Turn }
-import ./tray { Tray }
 
 // A clinch wins on the computer's reply.
 const clinch_slides = 2
@@ -148,28 +146,28 @@ proof fn blocking_or_winning_survives(game: Game, slide: Cell, distances: Distan
   }
 }
 
-// A route knows nothing of the other picture or of the slides left, so this checks it against both.
+// A route knows nothing of the other picture, the score or the slides left, so this checks it
+// against them.
 fn describe_route(game: Game, distances: Distances) -> Text {
   route = distances.route(game.human.picture, game.tray)
   if route.size > game.slides_left { return "Too few slides are left to make your picture." }
-  made = if appears_along(route, game.computer.picture, game.tray) {
-    "the computer's picture on the way to yours"
-  } else {
-    "your picture"
-  }
 
-  "If every slide were yours, {route.map(grid.name).join(" ")} would make {made}."
-}
-
-fn appears_along(route: [Cell], picture: Picture, start: Tray) -> Bool {
-  var tray = start
-  for slide in route {
+  var tray = game.tray, made = "your picture"
+  for at, slide in route {
     if not tray.allows(slide) { panic("a route's slides are legal") }
     tray = tray.after(slide)
-    if picture.is_in(tray) { return true }
+    if Goal.win(:computer).is_met(game, tray) {
+      return "{suppose(route[..at + 1])} would give the computer the game."
+    }
+
+    if game.computer.picture.is_in(tray) { made = "the computer's picture on the way to yours" }
   }
 
-  false
+  "{suppose(route)} would make {made}."
+}
+
+fn suppose(slides: [Cell]) -> Text {
+  "If every slide were yours, {slides.map(grid.name).join(" ")}"
 }
 
 // A slide that helps only the computer is advised only when no slide is safe.

@@ -171,11 +171,11 @@ test "what advice says of its slide is true" {
   expect said.size >= 6
 }
 
-test "advice warns of a route that makes the computer's picture first" {
+test "advice warns of a route that makes the computer's third picture first" {
   game = game_after(1048, :computer, "e5 c5 a5 a3 e3")
   expect game.computer.score == 2
   expect advice(game, Distances.new())[1]
-    == "If every slide were yours, e2 b2 b1 would make the computer's picture on the way to yours."
+    == "If every slide were yours, e2 b2 would give the computer the game."
 }
 
 test "advice on the last slide promises no slides after it" {

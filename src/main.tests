@@ -213,3 +213,10 @@ test "a hint puts off a loss, and says that its route's last slide would lose" w
   input = "a1\nc3\na1\na3\na5\ne4\nd1\na2\ne1\na1\nb3\ne5\nhint\nhint\n"
   expect_transcript("--seed 171 --level easy --second", input, lost_at_end_of_route_transcript)
 }
+
+const first_flip_transcript: [u8] = embed "../test/transcripts/first_flip.txt"
+
+test "a flip in the first turn is taken back" with scenarios {
+  input = "flip\nhint\nback 2\nback\nhint\nback\nflip\nback 1\nd1\nreview\nquit\n"
+  expect_transcript("--seed 2", input, first_flip_transcript)
+}

@@ -64,15 +64,25 @@ You would push c5 up.
 
 Your picture would be made.
 Your slide (30 turns left): a3 b3 c1 c2 c4 c5 d3 e3
-You can't go back that far.
+Took back your flip.
+
+    a   b   c   d   e
+  +--------------------+     Your picture, any way up (0 of 3 made)
+1 | //  //  ()  ..  .. |      //  ##      ()  //          ()      ##
+2 | ##  ()  ()  //  ## |      ()              ##      ##  //      //  ()
+3 | ()  ##      ..  // |
+4 | ..  ()  ##  //  ## |     The computer's picture, any way up (0 of 3 made)
+5 | ()  ##  //  ..  .. |      //  //      //  //          //      //
+  +--------------------+      //              //      //  //      //  //
+
 Your slide (30 turns left): a3 b3 c1 c2 c4 c5 d3 e3
 No turns yet.
 Your slide (30 turns left): a3 b3 c1 c2 c4 c5 d3 e3
 
     a   b   c   d   e
   +--------------------+     Your picture, any way up (0 of 3 made)
-1 | //  //  ()  ..  .. |      //  ()      ##  //          ##      ()
-2 | ##  ()  ()  //  ## |      ##              ()      ()  //      //  ##
+1 | //  //  ()  ..  .. |      //  ##      ()  //          ()      ##
+2 | ##  ()  ()  //  ## |      ()              ##      ##  //      //  ()
 3 | ()  ##      ..  // |
 4 | ..  ()  ##  //  ## |     The computer's picture, any way up (0 of 3 made)
 5 | ()  ##  //  ..  .. |      //  //      //  //          //      //

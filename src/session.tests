@@ -484,3 +484,27 @@ test "a game goes as if only the slides and the flip that still stand had been t
 
   expect flips > 30
 }
+
+test "going back until it's refused undoes all that was typed" {
+  var rng = random.new(6), lone_flips = 0
+  for seed in 0..200 {
+    var session = start(u64(seed), Player.all[seed % 2])
+    opening = session.ask("show")
+    for _ in 0..rng.below(6) {
+      slides = session.game.tray.slides()
+      slide = grid.name(slides[rng.below(slides.size)])
+      _ = session.ask(["flip", "back", "back 2", slide][rng.below(4)])
+    }
+
+    turns = session.history.size
+    taken_back = session.turns_taken_back
+    lone_flips += Int(turns == 0 and session.game.has_flipped)
+    for _ in 0..max(turns, 1) { _ = session.ask("back") }
+
+    expect session.ask("back")[0] == "You can't go back that far."
+    expect session.ask("show") == opening and not session.game.has_flipped
+    expect session.turns_taken_back == taken_back + turns
+  }
+
+  expect lone_flips > 10
+}

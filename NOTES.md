@@ -48,8 +48,9 @@ None.
   tray already shows its mirror image". Those come after the other two reasons, and like them don't
   use the flip up.
 - A flip restarts the hints. `try`, `review`, a refused `back` and a refused flip don't.
-- A flip alone isn't a turn to take back. `back` straight after one undoes it and the turn before,
-  and in the first turn it's refused, so the flip stands.
+- A flip alone isn't a turn to take back. `back` straight after one undoes it and the turn before.
+  If no turn stands, `back` or `back 1` says "Took back your flip.", restarts the hints, and adds
+  nothing to the turns taken back. A larger count is refused.
 - A review gives no note to any slide of mine that ends the game with my win, even a last slide that
   passed up a point.
 - `try` says "That would be the last slide." only when the slides would run out, and not for a

@@ -43,7 +43,7 @@ If every slide were yours, b1 b5 would make your picture.
   first that makes a picture or is the game's last.
 - `back` takes back your last turn and the computer's reply, and `back 3` takes back three. The same
   slides then get the same replies and the same pictures. It returns to the very start of a turn, and
-  gives back any flip that you've made since.
+  gives back any flip that you've made since. In your first turn, it takes back just the flip.
 - `review` lists your turns, and says what you missed (see below).
 - The other commands are `show`, `help` and `quit`.
 - After the verdict you can still `review`, go `back` and play on, or `quit`.
@@ -157,7 +157,7 @@ proved.
   later slides and the pictures to come. That each slide you type adds just one turn to that record,
   and loses nothing from it, is only tested.
 - Going back N turns drops just those turns, and any flip in or after them. If there are fewer than
-  N, it leaves the game as it was.
+  N, it leaves the game as it was, except that going back one undoes a flip in the first turn.
 - No command but `back`, `flip` or a slide changes the game or its record.
 
 **Reviews**

@@ -148,8 +148,17 @@ fn Session.go_back(edit self, turns: TurnCount) {
   claim identical(@history[..], (old @history)[..@history.size])
   claim if turns <= old @history.size {
     identical(@game, (old self).state_after(@history.size).game) and @before_flip is none
+  } else if turns == 1 {
+    identical(@game, (old self).state_after(0).game) and @before_flip is none
   } else {
     @has_same_play(old self)
+  }
+
+  if turns == 1 and @history.is_empty() and @before_flip.take() is some(unflipped) {
+    @game = unflipped
+    @was_nudged = false
+    @say("Took back your flip.")
+    return @say_position()
   }
 
   if turns > @history.size { return @say("You can't go back that far.") }

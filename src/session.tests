@@ -409,7 +409,7 @@ test "going back undoes the flip of a turn that's taken back, and no earlier one
   var session = start(5)
   position = session.ask("show")
   flipped = session.ask("flip")
-  expect session.ask("back")[0] == "You can't go back that far." and session.game.has_flipped
+  expect session.ask("back 2")[0] == "You can't go back that far." and session.game.has_flipped
   for _ in 0..2 { _ = session.ask(grid.name(session.game.tray.slides()[0])) }
 
   _ = session.ask("back")
@@ -455,6 +455,8 @@ test "a game goes as if only the slides and the flip that still stand had been t
         if turns < turn_starts.size {
           turn_starts.truncate(turn_starts.size - turns)
           standing.truncate(turn_starts[turn_starts.size - 1])
+        } else if turns == 1 {
+          standing.clear()  // There's no turn, so this is at most a flip.
         }
 
         continue

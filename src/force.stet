@@ -1,5 +1,7 @@
 // Works out what a player can make sure of, against any legal slides. Nobody knows the pictures
 // that are yet to be dealt, so a line of play ends at the first slide that makes one.
+part proofs/force
+
 import ./game { Game, Player, pictures_to_win }
 import ./grid { Cell }
 import ./tray { Tray }
@@ -34,23 +36,6 @@ pub fn shows_picture(game: Game, tray: Tray) -> Bool {
   game.human.picture.is_in(tray) or game.computer.picture.is_in(tray)
 }
 
-pub spec fn is_forced(goal: Goal, game: Game, tray: Tray, mover: Player, slides: Int) -> Bool {
-  decreases max(slides, 0)
-
-  if shows_picture(game, tray) or slides <= 0 { return goal.is_met(game, tray) }
-  if mover == goal.player() {
-    any slide: Cell {
-      tray.allows(slide) and is_forced(goal, game, tray.after(slide), mover.rival(), slides - 1)
-    }
-  } else {
-    every slide: Cell {
-      if tray.allows(slide) {
-        is_forced(goal, game, tray.after(slide), mover.rival(), slides - 1)
-      }
-    }
-  }
-}
-
 // However the other player answers, the goal can be met within `slides`.
 pub fn can_force(goal: Goal, game: Game, tray: Tray, mover: Player, slides: Int) -> Bool {
   claim result == is_forced(goal, game, tray, mover, slides)
@@ -82,11 +67,23 @@ pub fn can_force(goal: Goal, game: Game, tray: Tray, mover: Player, slides: Int)
 // The fewest slides in which `winner` can force a win, counting this one of the player's.
 pub fn slides_to_win(game: Game, slide: Cell, winner: Player) -> Int? {
   proved require game.tray.allows(slide)
+  claim if result is some(fewest) { forces_win(game, slide, winner, fewest) }
+  claim every slides: Int {
+    if forces_win(game, slide, winner, slides) { result is some(fewest) and fewest <= slides }
+  }
+
+  prove every slides: Int {
+    if forces_win(game, slide, winner, slides) { game.hand(winner).score == 2 }
+  } by {
+    winner_has_two_points(winner, game, game.tray.after(slide), :computer, slides - 1)
+  }
 
   if game.hand(winner).score != pictures_to_win - 1 { return none }
 
   tray = game.tray.after(slide)
   for later in 0..min(horizon, game.slides_left) {
+    invariant every slides in 1..=later { not forces_win(game, slide, winner, slides) }
+
     if can_force(:win(winner), game, tray, :computer, later) { return later + 1 }
   }
 

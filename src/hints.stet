@@ -1,11 +1,13 @@
 // Help for the player who asks for it: first a nudge, and then a slide.
+part proofs/hints
+
 import random
 import ./computer { Effect, holds_off_rival, is_sound, scores }
 import ./distances { Distances }
-import ./force { Goal }
+import ./force { Goal, forces_win }
 import ./game { Game, pictures_to_win }
 import ./grid { Cell }
-import ./judge
+import ./judge { is_faultless }
 import ./search { Turn }
 
 // A clinch wins on the computer's reply.
@@ -61,10 +63,7 @@ fn advised_slide(game: Game, distances: Distances) -> Cell {
 
   // A point is only passed up for a block that has to be made, and that no scoring slide makes, or
   // at 2-2 for a forced win. A block is only passed up for a point or a clinch.
-  claim is_sound(Turn.new(game), result)
-    or is_needed_block(game, result)
-    or judge.clinches(game, result)
-    or (game.is_two_all() and force.slides_to_win(game, result, :human) is not none)
+  claim is_sound(Turn.new(game), result) or has_better_reason(game, result)
 
   var rng = random.new(0)  // Asking twice gives the same answer.
   slide = computer.choose(game, :hard, distances, edit rng)
@@ -75,7 +74,7 @@ fn advised_slide(game: Game, distances: Distances) -> Cell {
     computer.best_by_search(promising, game, :hard, distances)
   }
 
-  proof best_slide_can_stand_in(game, slide, advised)
+  proof promising_slide_can_stand_in(game, slide, advised, distances)
   proof blocking_or_winning_survives(game, advised, distances)
   advised
 }
@@ -85,13 +84,39 @@ fn advised_slide(game: Game, distances: Distances) -> Cell {
 fn most_promising(game: Game, distances: Distances) -> List<Cell> {
   proved require game.outcome() is none
   claim result.size > 0 and every slide in result { game.tray.allows(slide) }
+  claim every slide: Cell { result.has(slide) == is_promising(game, slide, distances) }
 
   best = judge.best_slides(game)
-  allowed = game.tray.slides().filter(slide => judge.fault(game, slide, distances) is none)
-  top = allowed.map(slide => prospect(game, slide)).max() else panic("a best slide has no fault")
-  promising = allowed.filter(slide => prospect(game, slide) == top)
-  promising_best = promising.filter(slide => best.has(slide))
-  if promising_best.is_empty() { promising } else { promising_best }
+  slides = game.tray.slides()
+  var promising = List<Cell>(), top_rank = (-force.horizon, false)
+  for at, slide in slides {
+    invariant every seen: Cell {
+      promising.has(seen)
+        == (slides[..at].has(seen)
+          and is_faultless(game, seen, distances)
+          and rank(game, seen) == top_rank)
+    }
+
+    invariant every seen in slides[..at] {
+      if is_faultless(game, seen, distances) { rank(game, seen) <= top_rank and promising.size > 0 }
+    }
+
+    invariant promising.size > 0 or top_rank == (-force.horizon, false)
+
+    if judge.fault(game, slide, distances) is not none { continue }
+
+    own_rank = (prospect(game, slide), best.has(slide))
+    if own_rank > top_rank {
+      top_rank = own_rank
+      promising.clear()
+    }
+
+    if own_rank == top_rank { promising.push(slide) }
+  }
+
+  prove best.has(best[0])
+  prove promising.has(promising[0])
+  promising
 }
 
 // Above 0 for a sure win, and higher if it's quicker. Below 0 for a forced loss, and lower if it's
@@ -99,51 +124,16 @@ fn most_promising(game: Game, distances: Distances) -> List<Cell> {
 fn prospect(game: Game, slide: Cell) -> Int {
   proved require game.tray.allows(slide)
 
+  claim -8 <= result <= 8
+  claim (result > 0)
+    == (judge.clinches(game, slide) or any slides: Int { forces_win(game, slide, :human, slides) })
+  claim if game.slides_left > 0 and ends_search(game, slide) { result == 8 * victory(game, slide) }
+
   too_late = force.horizon + 1
   if judge.clinches(game, slide) { return too_late - clinch_slides }
   if force.slides_to_win(game, slide, :human) is some(slides) { return too_late - slides }
   if force.slides_to_win(game, slide, :computer) is some(slides) { return slides - too_late }
   0
-}
-
-spec fn is_needed_block(game: Game, slide: Cell) -> Bool {
-  game.human.score < game.computer.score == pictures_to_win - 1
-    and game.slides_left > 1
-    and holds_off_rival(Turn.new(game), slide)
-    and every other: Cell {
-      not (scores(Turn.new(game), other) and holds_off_rival(Turn.new(game), other))
-    }
-}
-
-proof fn best_slide_can_stand_in(game: Game, sound: Cell, best: Cell) {
-  require game.outcome() is none, game.to_move == :human
-  require is_sound(Turn.new(game), sound), judge.is_best(game, best)
-  claim judge.is_best(game, sound)
-    or is_sound(Turn.new(game), best)
-    or is_needed_block(game, best)
-    or judge.clinches(game, best)
-}
-
-// The computer hasn't won, and no reply gives it a winning score.
-spec fn survives(game: Game, distances: Distances) -> Bool {
-  if game.outcome() is some(outcome) { return outcome != :won(:computer) }
-  every reply: Cell {
-    if game.tray.allows(reply) {
-      game.after(reply, distances).computer.score < pictures_to_win
-    }
-  }
-}
-
-proof fn blocking_or_winning_survives(game: Game, slide: Cell, distances: Distances) {
-  require game.tray.allows(slide), game.outcome() is none, game.to_move == :human
-  claim if game.slides_left > 1 and holds_off_rival(Turn.new(game), slide) {
-    survives(game.after(slide, distances), distances)
-  }
-
-  claim if game.human.score == pictures_to_win - 1
-      and game.human.picture.is_in(game.tray.after(slide)) {
-    survives(game.after(slide, distances), distances)
-  }
 }
 
 // A route knows nothing of the other picture, the score or the slides left, so this checks it

@@ -112,11 +112,7 @@ pub fn best_slides(game: Game) -> List<Cell> {
 // turns down a draw.
 pub fn fault(game: Game, slide: Cell, distances: Distances) -> Fault? {
   proved require game.tray.allows(slide) and game.outcome() is none
-  claim (result is none)
-    == (is_best(game, slide)
-      or game.after(slide, distances).outcome() == :won(:human)
-      or clinches(game, slide)
-      or declines_draw(game, slide))
+  claim (result is none) == is_faultless(game, slide, distances)
   claim if result is not none {
     (result == :missed_point)
       == (not scores(game, slide)

@@ -63,6 +63,15 @@ pub spec fn is_best(game: Game, chosen: Cell) -> Bool {
   game.tray.allows(chosen)
 }
 
+pub spec fn is_faultless(game: Game, slide: Cell, distances: Distances) -> Bool {
+  game.outcome() is none
+    and game.tray.allows(slide)
+    and (is_best(game, slide)
+      or game.after(slide, distances).outcome() == :won(:human)
+      or clinches(game, slide)
+      or declines_draw(game, slide))
+}
+
 // At 2-2, the best slides make both pictures, and this one blocks and isn't a trap.
 spec fn declines_draw(game: Game, slide: Cell) -> Bool {
   game.human.score == 2

@@ -1,0 +1,116 @@
+// What makes a slide worth advising. The claims about hints are stated in these terms.
+part of hints
+
+spec fn rank(game: Game, slide: Cell) -> (Int, Bool) {
+  (if game.tray.allows(slide) { prospect(game, slide) } else { 0 }, judge.is_best(game, slide))
+}
+
+spec fn is_promising(game: Game, slide: Cell, distances: Distances) -> Bool {
+  is_faultless(game, slide, distances) and every other: Cell {
+    if is_faultless(game, other, distances) { rank(game, other) <= rank(game, slide) }
+  }
+}
+
+// Why a hint may stray from the computer's rules.
+spec fn has_better_reason(game: Game, slide: Cell) -> Bool {
+  is_needed_block(game, slide)
+    or judge.clinches(game, slide)
+    or (game.is_two_all()
+      and holds_off_rival(Turn.new(game), slide)
+      and any slides: Int { forces_win(game, slide, :human, slides) })
+}
+
+spec fn is_needed_block(game: Game, slide: Cell) -> Bool {
+  game.human.score < game.computer.score == pictures_to_win - 1
+    and game.slides_left > 1
+    and holds_off_rival(Turn.new(game), slide)
+    and every other: Cell {
+      not (scores(Turn.new(game), other) and holds_off_rival(Turn.new(game), other))
+    }
+}
+
+// Nothing is looked at beyond this slide.
+spec fn ends_search(game: Game, slide: Cell) -> Bool {
+  game.tray.allows(slide)
+    and (game.slides_left == 1 or force.shows_picture(game, game.tray.after(slide)))
+}
+
+// 1 if the slide leaves the player alone with three points, -1 if it leaves the computer so, or 0.
+spec fn victory(game: Game, slide: Cell) -> Int {
+  if not game.tray.allows(slide) { return 0 }
+
+  tray = game.tray.after(slide)
+  Int(Goal.win(:human).is_met(game, tray)) - Int(Goal.win(:computer).is_met(game, tray))
+}
+
+proof fn best_slide_can_stand_in(game: Game, sound: Cell, best: Cell) {
+  require game.outcome() is none, game.to_move == :human
+  require is_sound(Turn.new(game), sound), judge.is_best(game, best)
+  claim is_sound(Turn.new(game), best)
+    or is_needed_block(game, best)
+    or judge.clinches(game, best)
+    or (judge.is_best(game, sound)
+      and ends_search(game, sound)
+      and ends_search(game, best)
+      and victory(game, sound) == victory(game, best))
+}
+
+// A slide that a review only excuses does no better than the best ones, unless it plays on at 2-2.
+proof fn excused_slide_is_no_better(game: Game, excused: Cell, best: Cell, distances: Distances) {
+  require game.outcome() is none, game.to_move == :human
+  require is_faultless(game, excused, distances), judge.is_best(game, best)
+  claim judge.is_best(game, excused)
+    or judge.clinches(game, excused)
+    or (ends_search(game, best)
+      and ends_search(game, excused)
+      and victory(game, excused) <= victory(game, best))
+    or (ends_search(game, best)
+      and victory(game, best) == 0
+      and game.is_two_all()
+      and holds_off_rival(Turn.new(game), excused))
+}
+
+proof fn promising_slide_can_stand_in(
+  game: Game,
+  sound: Cell,
+  advised: Cell,
+  distances: Distances,
+) {
+  require game.outcome() is none, game.to_move == :human
+  require is_sound(Turn.new(game), sound), is_promising(game, advised, distances)
+  claim is_promising(game, sound, distances)
+    or is_sound(Turn.new(game), advised)
+    or has_better_reason(game, advised)
+
+  if judge.is_best(game, advised) {
+    best_slide_can_stand_in(game, sound, advised)
+  } else {
+    best = judge.best_slides(game)
+    prove best.has(best[0])
+    excused_slide_is_no_better(game, advised, best[0], distances)
+    prove is_faultless(game, best[0], distances)
+    prove prospect(game, best[0]) < prospect(game, advised)
+  }
+}
+
+// The computer hasn't won, and no reply gives it a winning score.
+spec fn survives(game: Game, distances: Distances) -> Bool {
+  if game.outcome() is some(outcome) { return outcome != :won(:computer) }
+  every reply: Cell {
+    if game.tray.allows(reply) {
+      game.after(reply, distances).computer.score < pictures_to_win
+    }
+  }
+}
+
+proof fn blocking_or_winning_survives(game: Game, slide: Cell, distances: Distances) {
+  require game.tray.allows(slide), game.outcome() is none, game.to_move == :human
+  claim if game.slides_left > 1 and holds_off_rival(Turn.new(game), slide) {
+    survives(game.after(slide, distances), distances)
+  }
+
+  claim if game.human.score == pictures_to_win - 1
+      and game.human.picture.is_in(game.tray.after(slide)) {
+    survives(game.after(slide, distances), distances)
+  }
+}

@@ -139,6 +139,11 @@ proved.
   with. A slide that you type is only ever made on your turn.
 
 **Hints**
+- A hint never passes up a clinch or a forced win, except for a win that's as quick. A clinch counts
+  as two slides, and it does win, whichever reply the computer's rules allow.
+- If the advised slide loses by force, then so does every slide that a review wouldn't fault, and at
+  least as soon.
+- While nobody has two points, a hint chooses among just the review's best slides.
 - Before the game's last slide, if the computer has two points and some slide blocks, the advised
   slide doesn't give it a winning third, at once or in reply.
 - The advised slide follows the computer's rules above, from your side, unless it clinches. It may
@@ -180,7 +185,8 @@ proved.
   were recorded before there was a `flip` still go the same way.
 - The drawing, the messages, and which tiles get brackets when a picture is made.
 - That hints give the right player's distance and route, and say what's true of that route and of
-  the advised slide.
+  the advised slide. That includes cutting a route that would lose.
+- That at 2-2 a hint advises the draw when no slide forces a win.
 - Which of the slides that those rules allow the computer or a hint picks. The search agrees with
   plain minimax up to five slides ahead, each level searches as far as it says, and each beats the
   one below it.

@@ -2,6 +2,7 @@
 // that are yet to be dealt, so a line of play ends at the first slide that makes one.
 part proofs/force
 
+import ./distances { Distances }
 import ./game { Game, Player, pictures_to_win }
 import ./grid { Cell }
 import ./tray { Tray }
@@ -68,6 +69,7 @@ pub fn can_force(goal: Goal, game: Game, tray: Tray, mover: Player, slides: Int)
 pub fn slides_to_win(game: Game, slide: Cell, winner: Player) -> Int? {
   proved require game.tray.allows(slide)
   claim if result is some(fewest) { forces_win(game, slide, winner, fewest) }
+  claim result is none or game.hand(winner).score == 2
   claim every slides: Int {
     if forces_win(game, slide, winner, slides) { result is some(fewest) and fewest <= slides }
   }

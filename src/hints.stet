@@ -47,17 +47,36 @@ pub fn advice(game: Game, distances: Distances) -> List<Text> {
   lines
 }
 
-// The slide that the hard computer would make, unless another is more promising. It pays no heed
-// to the score.
+// The slide that the hard computer would make, unless another is more promising. That can happen
+// because the computer pays no heed to the score.
 fn advised_slide(game: Game, distances: Distances) -> Cell {
   proved require game.outcome() is none and game.to_move == :human
   claim game.tray.allows(result)
   claim judge.fault(game, result, distances) is none
+  claim if game.human.score < 2 and game.computer.score < 2 { judge.is_best(game, result) }
   claim every block: Cell {
     if holds_off_rival(Turn.new(game), block)
         and game.computer.score == pictures_to_win - 1
         and game.slides_left > 1 {
       survives(game.after(result, distances), distances)
+    }
+  }
+
+  // A clinch or a forced win is only passed up for a win that's as quick.
+  claim every other: Cell {
+    every slides: Int {
+      if wins_in(game, other, slides) {
+        any sooner in 1..=slides { wins_in(game, result, sooner) }
+      }
+    }
+  }
+
+  // If the slide loses by force, so does each that a review wouldn't fault, and at least as soon.
+  claim every other: Cell {
+    every slides: Int {
+      if forces_win(game, result, :computer, slides) and is_faultless(game, other, distances) {
+        any sooner in 1..=slides { forces_win(game, other, :computer, sooner) }
+      }
     }
   }
 
@@ -75,6 +94,14 @@ fn advised_slide(game: Game, distances: Distances) -> Cell {
   }
 
   proof promising_slide_can_stand_in(game, slide, advised, distances)
+  prove every other: Cell {
+    every slides: Int {
+      if wins_in(game, other, slides) { 9 - slides <= prospect(game, advised) }
+    }
+  } by {
+    no_win_outranks(game, advised, other, slides, distances)
+  }
+
   proof blocking_or_winning_survives(game, advised, distances)
   advised
 }
@@ -85,6 +112,9 @@ fn most_promising(game: Game, distances: Distances) -> List<Cell> {
   proved require game.outcome() is none
   claim result.size > 0 and every slide in result { game.tray.allows(slide) }
   claim every slide: Cell { result.has(slide) == is_promising(game, slide, distances) }
+  claim if game.human.score < 2 and game.computer.score < 2 {
+    every slide: Cell { result.has(slide) == judge.is_best(game, slide) }
+  }
 
   best = judge.best_slides(game)
   slides = game.tray.slides()
@@ -123,13 +153,30 @@ fn most_promising(game: Game, distances: Distances) -> List<Cell> {
 // quicker.
 fn prospect(game: Game, slide: Cell) -> Int {
   proved require game.tray.allows(slide)
-
   claim -8 <= result <= 8
-  claim (result > 0)
-    == (judge.clinches(game, slide) or any slides: Int { forces_win(game, slide, :human, slides) })
+  claim if result > 0 { wins_in(game, slide, 9 - result) }
+  claim if result < 0 { forces_win(game, slide, :computer, 9 + result) }
+  claim every slides: Int {
+    if wins_in(game, slide, slides) { result >= 9 - slides }
+  }
+
+  claim every slides: Int {
+    if forces_win(game, slide, :computer, slides) { result <= slides - 9 }
+  }
+
+  claim if game.human.score < 2 and game.computer.score < 2 { result == 0 }
   claim if game.slides_left > 0 and ends_search(game, slide) { result == 8 * victory(game, slide) }
 
   too_late = force.horizon + 1
+  prove every slides: Int {
+    if forces_win(game, slide, :computer, slides) {
+      not judge.clinches(game, slide)
+        and every mine: Int { not forces_win(game, slide, :human, mine) }
+    }
+  } by {
+    a_loss_is_no_win(game, slide, slides)
+  }
+
   if judge.clinches(game, slide) { return too_late - clinch_slides }
   if force.slides_to_win(game, slide, :human) is some(slides) { return too_late - slides }
   if force.slides_to_win(game, slide, :computer) is some(slides) { return slides - too_late }

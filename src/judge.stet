@@ -3,9 +3,10 @@ part proofs/judge
 
 import ./computer { is_one_slide_away }
 import ./distances { Distances }
-import ./force { can_force, is_forced }
+import ./force { Goal, can_force, forces_win, is_forced }
 import ./game { Game, pictures_to_win }
 import ./grid { Cell }
+import ./tray { Tray }
 
 // A trap has to close within this many slides after the player's.
 const trap_slides = 3
@@ -35,6 +36,20 @@ fn merits(game: Game, slide: Cell) -> Merits {
 
 // The computer always takes its point, and here that would make the player's third picture too.
 pub fn clinches(game: Game, slide: Cell) -> Bool {
+  claim result
+    == (game.human.score == 2
+      and game.computer.score < 2
+      and game.slides_left > 1
+      and gives_nothing(game, slide)
+      and not scores(game, slide)
+      and is_one_slide_away(game.computer.picture, game.tray.after(slide))
+      and every reply: Cell {
+        if game.tray.after(slide).allows(reply)
+            and game.computer.picture.is_in(game.tray.after(slide).after(reply)) {
+          game.human.picture.is_in(game.tray.after(slide).after(reply))
+        }
+      })
+
   if not game.tray.allows(slide) or game.slides_left <= 1 { return false }
 
   tray = game.tray.after(slide)
@@ -42,10 +57,16 @@ pub fn clinches(game: Game, slide: Cell) -> Bool {
     and not game.human.picture.is_in(tray)
     and not game.computer.picture.is_in(tray)
     and is_one_slide_away(game.computer.picture, tray)
-    and tray.slides().all(reply => {
-      next = tray.after(reply)
-      game.human.picture.is_in(next) or not game.computer.picture.is_in(next)
-    })
+    and not can_score_alone(game, tray)
+}
+
+// Some reply makes the computer's picture, and not the player's.
+fn can_score_alone(game: Game, tray: Tray) -> Bool {
+  claim result == any reply: Cell {
+    tray.allows(reply) and Goal.computer_point.is_met(game, tray.after(reply))
+  }
+
+  tray.slides().any(reply => Goal.computer_point.is_met(game, tray.after(reply)))
 }
 
 // The computer's next point would win, even if the player scored first, and some slide stops it. On
@@ -140,6 +161,8 @@ pub fn fault(game: Game, slide: Cell, distances: Distances) -> Fault? {
 
   had_point = ideal.scores or clinches(game, best[0])
   if had_point and not played.scores { return :missed_point }
+
+  proof best_slides_do_better(game, slide)
   if played.gives_point { return :gave_point }
   if played.blocks { :trapped } else { :missed_block }
 }

@@ -25,7 +25,26 @@ pub spec fn forces_win(game: Game, slide: Cell, winner: Player, slides: Int) -> 
     and is_forced(:win(winner), game, game.tray.after(slide), :computer, slides - 1)
 }
 
-proof fn winner_has_two_points(winner: Player, game: Game, tray: Tray, mover: Player, slides: Int) {
+// The search moves only the tray, and reads from it just what a real slide does to the scores.
+pub proof fn goals_follow_scores(game: Game, slide: Cell, winner: Player, distances: Distances) {
+  require game.outcome() is none, game.tray.allows(slide)
+
+  spec next = game.after(slide, distances)
+  claim shows_picture(game, next.tray)
+    == (next.human.score > game.human.score or next.computer.score > game.computer.score)
+  claim Goal.computer_point.is_met(game, next.tray)
+    == (next.computer.score > game.computer.score and next.human.score == game.human.score)
+  claim Goal.win(winner).is_met(game, next.tray)
+    == (next.hand(winner).score == 3 and next.hand(winner.rival()).score < 3)
+}
+
+pub proof fn winner_has_two_points(
+  winner: Player,
+  game: Game,
+  tray: Tray,
+  mover: Player,
+  slides: Int,
+) {
   claim if is_forced(:win(winner), game, tray, mover, slides) { game.hand(winner).score == 2 }
   decreases max(slides, 0)
 
@@ -38,6 +57,32 @@ proof fn winner_has_two_points(winner: Player, game: Game, tray: Tray, mover: Pl
       }
     } by {
       winner_has_two_points(winner, game, tray.after(slide), mover.rival(), slides - 1)
+    }
+  }
+}
+
+// If the player can force a win, the computer can force neither a win nor a point, in any time.
+pub proof fn only_one_can_force(
+  goal: Goal,
+  game: Game,
+  tray: Tray,
+  mover: Player,
+  mine: Int,
+  its: Int,
+) {
+  require goal != :win(:human)
+  claim not (is_forced(:win(:human), game, tray, mover, mine)
+    and is_forced(goal, game, tray, mover, its))
+  decreases max(mine, 0)
+
+  if mine > 0 {
+    prove every slide: Cell {
+      if tray.allows(slide) {
+        not (is_forced(:win(:human), game, tray.after(slide), mover.rival(), mine - 1)
+          and is_forced(goal, game, tray.after(slide), mover.rival(), its - 1))
+      }
+    } by {
+      only_one_can_force(goal, game, tray.after(slide), mover.rival(), mine - 1, its - 1)
     }
   }
 }

@@ -1,6 +1,11 @@
 // What makes a slide worth advising. The claims about hints are stated in these terms.
 part of hints
 
+// The slide is sure to win within this many slides, itself included.
+spec fn wins_in(game: Game, slide: Cell, slides: Int) -> Bool {
+  forces_win(game, slide, :human, slides) or (slides == 2 and judge.clinches(game, slide))
+}
+
 spec fn rank(game: Game, slide: Cell) -> (Int, Bool) {
   (if game.tray.allows(slide) { prospect(game, slide) } else { 0 }, judge.is_best(game, slide))
 }
@@ -91,6 +96,53 @@ proof fn promising_slide_can_stand_in(
     prove is_faultless(game, best[0], distances)
     prove prospect(game, best[0]) < prospect(game, advised)
   }
+}
+
+proof fn no_win_outranks(
+  game: Game,
+  advised: Cell,
+  other: Cell,
+  slides: Int,
+  distances: Distances,
+) {
+  require game.outcome() is none, game.to_move == :human, is_promising(game, advised, distances)
+  claim if wins_in(game, other, slides) { 9 - slides <= prospect(game, advised) }
+
+  if forces_win(game, other, :human, slides) {
+    best = judge.best_slides(game)
+    prove best.has(best[0])
+    judge.forced_win_is_faultless(game, other, slides, best[0], distances)
+    prove is_faultless(game, best[0], distances)
+    prove prospect(game, best[0]) <= prospect(game, advised)
+  }
+
+  if is_faultless(game, other, distances) { prove prospect(game, other) <= prospect(game, advised) }
+}
+
+proof fn a_loss_is_no_win(game: Game, slide: Cell, its: Int) {
+  require forces_win(game, slide, :computer, its)
+  claim not judge.clinches(game, slide)
+  claim every mine: Int { not forces_win(game, slide, :human, mine) }
+
+  tray = game.tray.after(slide)
+  force.winner_has_two_points(:computer, game, tray, :computer, its - 1)
+  prove every mine: Int {
+    if 1 <= mine <= 8 { not forces_win(game, slide, :human, mine) }
+  } by {
+    force.only_one_can_force(:win(:computer), game, tray, :computer, mine - 1, its - 1)
+  }
+}
+
+// The computer always makes a sound reply, so what a hint says of a clinch comes true.
+pub proof fn clinch_wins(game: Game, slide: Cell, reply: Cell, distances: Distances) {
+  require game.outcome() is none, game.to_move == :human, judge.clinches(game, slide)
+  require is_sound(Turn.new(game.after(slide, distances)), reply)
+  claim game.after(slide, distances).after(reply, distances).outcome() == :won(:human)
+
+  next = game.after(slide, distances)
+  prove next.human == game.human and next.computer == game.computer and next.to_move == :computer
+  prove scores(Turn.new(next), reply)
+  prove game.human.picture.is_in(next.tray.after(reply))
 }
 
 // The computer hasn't won, and no reply gives it a winning score.

@@ -121,3 +121,52 @@ proof fn best_slides_earn_alike(game: Game, best: Cell) {
     if is_best(game, other) { earns_point(game, other) == earns_point(game, best) }
   }
 }
+
+proof fn best_slides_do_better(game: Game, slide: Cell) {
+  require game.tray.allows(slide), not is_best(game, slide)
+  claim every best: Cell {
+    if is_best(game, best) and (scores(game, slide) or not earns_point(game, best)) {
+      gives_nothing(game, best)
+        and (blocks(game, best) or not gives_nothing(game, slide))
+        and not (is_trap(game, best) and blocks(game, slide))
+    }
+  }
+}
+
+// A review only faults a forced win if its best slides win at least as soon.
+pub proof fn forced_win_is_faultless(
+  game: Game,
+  slide: Cell,
+  slides: Int,
+  best: Cell,
+  distances: Distances,
+) {
+  require game.outcome() is none, forces_win(game, slide, :human, slides), is_best(game, best)
+  claim is_faultless(game, slide, distances)
+    or forces_win(game, best, :human, 1)
+    or (slides >= 2 and clinches(game, best))
+
+  tray = game.tray.after(slide)
+  force.winner_has_two_points(:human, game, tray, :computer, slides - 1)
+  if not force.shows_picture(game, tray) {
+    force.only_one_can_force(
+      :computer_point,
+      game,
+      tray,
+      :computer,
+      slides - 1,
+      min(3, game.slides_left - 1),
+    )
+    prove not is_trap(game, slide)
+    prove slides >= 2
+    prove every reply: Cell {
+      if tray.allows(reply) and game.computer.picture.is_in(tray.after(reply)) {
+        game.human.picture.is_in(tray.after(reply)) and game.computer.score < 2
+      }
+    } by {
+      prove is_forced(:win(:human), game, tray.after(reply), :human, slides - 2)
+    }
+
+    prove blocks(game, slide) or clinches(game, slide)
+  }
+}

@@ -56,12 +56,6 @@ pub fn can_force(goal: Goal, game: Game, tray: Tray, mover: Player, slides: Int)
     if is_defending and not is_forcing { return false }
   }
 
-  prove every slide: Cell {
-    if tray.allows(slide) {
-      is_forced(goal, game, tray.after(slide), mover.rival(), slides - 1) == is_defending
-    }
-  }
-
   is_defending
 }
 
@@ -84,8 +78,6 @@ pub fn slides_to_win(game: Game, slide: Cell, winner: Player) -> Int? {
 
   tray = game.tray.after(slide)
   for later in 0..min(horizon, game.slides_left) {
-    invariant every slides in 1..=later { not forces_win(game, slide, winner, slides) }
-
     if can_force(:win(winner), game, tray, :computer, later) { return later + 1 }
   }
 

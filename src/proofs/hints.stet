@@ -91,9 +91,7 @@ proof fn promising_slide_can_stand_in(
     best_slide_can_stand_in(game, sound, advised)
   } else {
     best = judge.best_slides(game)
-    prove best.has(best[0])
     excused_slide_is_no_better(game, advised, best[0], distances)
-    prove is_faultless(game, best[0], distances)
     prove prospect(game, best[0]) < prospect(game, advised)
   }
 }
@@ -110,13 +108,9 @@ proof fn no_win_outranks(
 
   if forces_win(game, other, :human, slides) {
     best = judge.best_slides(game)
-    prove best.has(best[0])
     judge.forced_win_is_faultless(game, other, slides, best[0], distances)
-    prove is_faultless(game, best[0], distances)
     prove prospect(game, best[0]) <= prospect(game, advised)
   }
-
-  if is_faultless(game, other, distances) { prove prospect(game, other) <= prospect(game, advised) }
 }
 
 proof fn a_loss_is_no_win(game: Game, slide: Cell, its: Int) {

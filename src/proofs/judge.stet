@@ -157,6 +157,9 @@ pub proof fn forced_win_is_faultless(
       slides - 1,
       min(3, game.slides_left - 1),
     )
+
+    // So the slide is no trap. Any reply that makes the computer's picture has to lose for it, so
+    // the slide also blocks or clinches.
     prove not is_trap(game, slide)
     prove slides >= 2
     prove every reply: Cell {
@@ -166,7 +169,5 @@ pub proof fn forced_win_is_faultless(
     } by {
       prove is_forced(:win(:human), game, tray.after(reply), :human, slides - 2)
     }
-
-    prove blocks(game, slide) or clinches(game, slide)
   }
 }

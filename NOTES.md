@@ -34,8 +34,8 @@ None.
 - A picture that appears in two places at once scores once.
 - The computer doesn't know which pictures will be dealt next.
 - Hints and refused lines cost no turn, and don't change how the computer plays.
-- Among equally good slides, a hint advises the one that the hard computer would make in my place.
-  A clinch counts as a win in two slides.
+- A clinch counts as a win in two slides. Among equally good slides, a hint advises the one that the
+  hard computer would make in my place, or else the one that its search likes best.
 - A hint's route is a shortest one. The hint says so if it makes the computer's picture too, and
   gives no route that's longer than the slides left in the game. Otherwise it's cut at any slide,
   even its last, that would leave the computer alone with three points: "If every slide were yours,

@@ -1,3 +1,5 @@
+# Turns are taken back, and played again.
+$ tmp/main --seed 94
 Two Pictures, One Gap (level normal, seed 94)
 
 Make your picture appear anywhere in the tray, turned any way but not mirrored.
@@ -25,6 +27,7 @@ or whoever is ahead after 30 turns each.
   +--------------------+      //              ##      ##  //      //  //
 
 Your slide (30 turns left): a1 a2 a4 a5 b3 c3 d3 e3
+> a1
 You push a1 down.
 The computer pushes e1 left.
 
@@ -38,6 +41,7 @@ The computer pushes e1 left.
   +--------------------+      //              ##      ##  //      //  //
 
 Your slide (29 turns left): e2 e3 e4 e5
+> e4
 You push e4 up.
 The computer pushes d4 right.
 
@@ -62,9 +66,11 @@ The computer's picture is made!
   +--------------------+      ##              ##      ##  ..      ..  ##
 
 Your slide (28 turns left): a4 b4 c4 d1 d2 d3 d5
+> hint
 Your picture is 1 slide away, and the computer's is 2.
 Type hint again for a slide.
 Your slide (28 turns left): a4 b4 c4 d1 d2 d3 d5
+> back
 Took back 1 turn.
 
     a   b   c   d   e
@@ -77,9 +83,11 @@ Took back 1 turn.
   +--------------------+      //              ##      ##  //      //  //
 
 Your slide (29 turns left): e2 e3 e4 e5
+> hint
 Your picture is 2 slides away, and the computer's is 2.
 Type hint again for a slide.
 Your slide (29 turns left): e2 e3 e4 e5
+> e4
 You push e4 up.
 The computer pushes d4 right.
 
@@ -104,10 +112,13 @@ The computer's picture is made!
   +--------------------+      ##              ##      ##  ..      ..  ##
 
 Your slide (28 turns left): a4 b4 c4 d1 d2 d3 d5
+> back 3
 You can't go back that far.
 Your slide (28 turns left): a4 b4 c4 d1 d2 d3 d5
+> back 0
 That isn't a tile or a command. Name a tile, as in c2, or type help.
 Your slide (28 turns left): a4 b4 c4 d1 d2 d3 d5
+> back 2
 Took back 2 turns.
 
     a   b   c   d   e
@@ -120,6 +131,8 @@ Took back 2 turns.
   +--------------------+      //              ##      ##  //      //  //
 
 Your slide (30 turns left): a1 a2 a4 a5 b3 c3 d3 e3
+> review
 No turns yet.
 Your slide (30 turns left): a1 a2 a4 a5 b3 c3 d3 e3
+> quit
 You left the game. The score is you 0, computer 0. Turns taken back: 3.

@@ -1,3 +1,5 @@
+# A game that ends with both pictures is tried, replayed and reviewed.
+$ tmp/main --seed 864 --level easy
 Two Pictures, One Gap (level easy, seed 864)
 
 Make your picture appear anywhere in the tray, turned any way but not mirrored.
@@ -25,6 +27,7 @@ or whoever is ahead after 30 turns each.
   +--------------------+      ()              ..      ..  ..      ..  ()
 
 Your slide (30 turns left): a1 b1 c1 d2 d3 d4 d5 e1
+> d2
 You push d2 up.
 The computer pushes e2 left.
 
@@ -38,6 +41,7 @@ The computer pushes e2 left.
   +--------------------+      ()              ..      ..  ..      ..  ()
 
 Your slide (29 turns left): e1 e3 e4 e5
+> e1
 You push e1 down.
 The computer pushes a1 right.
 
@@ -51,6 +55,7 @@ The computer pushes a1 right.
   +--------------------+      ()              ..      ..  ..      ..  ()
 
 Your slide (28 turns left): a2 a3 a4 a5
+> a3
 You push a3 up.
 The computer pushes b3 left.
 
@@ -75,6 +80,7 @@ The computer's picture is made!
   +--------------------+      ##              //      //  ()      ()  ##
 
 Your slide (27 turns left): b1 b2 b4 b5 c3 d3 e3
+> e3
 You push e3 left.
 
     a   b   c   d   e
@@ -99,6 +105,7 @@ The computer pushes e2 down.
   +--------------------+      ##              //      //  ()      ()  ##
 
 Your slide (26 turns left): a2 b2 c2 d2 e1
+> e1
 You push e1 down.
 The computer pushes c1 right.
 
@@ -112,6 +119,7 @@ The computer pushes c1 right.
   +--------------------+      ##              //      //  ()      ()  ##
 
 Your slide (25 turns left): a1 b1 c2 c3 c4 c5
+> a1
 You push a1 right.
 
     a   b   c   d   e
@@ -136,6 +144,7 @@ The computer pushes a3 up.
   +--------------------+      ##              //      //  ()      ()  ##
 
 Your slide (24 turns left): a4 a5 b3 c3 d3 e3
+> a4
 You push a4 up.
 The computer pushes b4 left.
 
@@ -149,6 +158,7 @@ The computer pushes b4 left.
   +--------------------+      ##              //      //  ()      ()  ##
 
 Your slide (23 turns left): b1 b2 b3 b5 c4 d4 e4
+> try b2 e2
 You would push b2 down.
 The computer would push e2 left.
 
@@ -164,6 +174,7 @@ The computer would push e2 left.
 Your picture would be made.
 The computer's picture would be made.
 Your slide (23 turns left): b1 b2 b3 b5 c4 d4 e4
+> b2
 You push b2 down.
 The computer pushes e2 left.
 
@@ -190,6 +201,7 @@ Your picture is made!
 The computer's picture is made!
 You win! The score is you 3, computer 2.
 The game is over. Type review, back or quit.
+> back
 Took back 1 turn.
 
     a   b   c   d   e
@@ -202,6 +214,7 @@ Took back 1 turn.
   +--------------------+      ##              //      //  ()      ()  ##
 
 Your slide (23 turns left): b1 b2 b3 b5 c4 d4 e4
+> b2
 You push b2 down.
 The computer pushes e2 left.
 
@@ -228,6 +241,7 @@ Your picture is made!
 The computer's picture is made!
 You win! The score is you 3, computer 2. Turns taken back: 1.
 The game is over. Type review, back or quit.
+> review
 1. d2 e2 (0-0)
 2. e1 a1 (0-0)
 3. a3 b3 (0-1)
@@ -237,3 +251,5 @@ The game is over. Type review, back or quit.
 7. a4 b4 (2-1)
 8. b2 e2 (3-2)
 The game is over. Type review, back or quit.
+> q
+> review

@@ -1,3 +1,5 @@
+# At 2-2, a hint says that it draws, and a review allows playing on.
+$ tmp/main --seed 530 --level hard
 Two Pictures, One Gap (level hard, seed 530)
 
 Make your picture appear anywhere in the tray, turned any way but not mirrored.
@@ -25,6 +27,7 @@ or whoever is ahead after 30 turns each.
   +--------------------+      ()              //      //  //      //  ()
 
 Your slide (30 turns left): a3 b3 c3 d3 e1 e2 e4 e5
+> e4
 You push e4 up.
 The computer pushes d4 right.
 
@@ -38,6 +41,7 @@ The computer pushes d4 right.
   +--------------------+      ()              //      //  //      //  ()
 
 Your slide (29 turns left): a4 b4 c4 d1 d2 d3 d5
+> a4
 You push a4 right.
 
     a   b   c   d   e
@@ -62,6 +66,7 @@ The computer pushes a2 down.
   +--------------------+      ()              //      //  //      //  ()
 
 Your slide (28 turns left): a1 b2 c2 d2 e2
+> c2
 You push c2 left.
 The computer pushes e2 left.
 
@@ -86,6 +91,7 @@ The computer's picture is made!
   +--------------------+      ()              ..      ..  //      //  ()
 
 Your slide (27 turns left): e1 e3 e4 e5
+> e5
 You push e5 up.
 
     a   b   c   d   e
@@ -121,6 +127,7 @@ The computer's picture is made!
   +--------------------+      ##              //      //  //      //  ##
 
 Your slide (26 turns left): a1 a2 a3 a4
+> a1
 You push a1 down.
 The computer pushes c1 left.
 
@@ -134,6 +141,7 @@ The computer pushes c1 left.
   +--------------------+      ##              //      //  //      //  ##
 
 Your slide (25 turns left): c2 c3 c4 c5 d1 e1
+> e1
 You push e1 left.
 The computer pushes e3 up.
 
@@ -147,6 +155,7 @@ The computer pushes e3 up.
   +--------------------+      ##              //      //  //      //  ##
 
 Your slide (24 turns left): a3 b3 c3 d3 e4 e5
+> e5
 You push e5 up.
 The computer pushes b5 right.
 
@@ -160,6 +169,7 @@ The computer pushes b5 right.
   +--------------------+      ##              //      //  //      //  ##
 
 Your slide (23 turns left): a5 b1 b2 b3 b4
+> b4
 You push b4 down.
 The computer pushes b2 down.
 
@@ -173,11 +183,14 @@ The computer pushes b2 down.
   +--------------------+      ##              //      //  //      //  ##
 
 Your slide (22 turns left): a2 b1 c2 d2 e2
+> hint
 Your picture is 1 slide away, and the computer's is 1.
 Type hint again for a slide.
 Your slide (22 turns left): a2 b1 c2 d2 e2
+> hint
 Try e2. It makes both pictures, and draws the game.
 Your slide (22 turns left): a2 b1 c2 d2 e2
+> a2
 You push a2 right.
 The computer pushes a5 up.
 
@@ -191,6 +204,7 @@ The computer pushes a5 up.
   +--------------------+      ##              //      //  //      //  ##
 
 Your slide (21 turns left): b5 c5 d5 e5
+> review
 1. e4 d4 (0-0)
 2. a4 a2 (1-0)
 3. c2 e2 (1-1) Missed a block. Better: a1
@@ -201,6 +215,7 @@ Your slide (21 turns left): b5 c5 d5 e5
 8. b4 b2 (2-2)
 9. a2 a5 (2-2)
 Your slide (21 turns left): b5 c5 d5 e5
+> back
 Took back 1 turn.
 
     a   b   c   d   e
@@ -213,6 +228,7 @@ Took back 1 turn.
   +--------------------+      ##              //      //  //      //  ##
 
 Your slide (22 turns left): a2 b1 c2 d2 e2
+> e2
 You push e2 left.
 
     a   b   c   d   e
@@ -238,6 +254,7 @@ Your picture is made!
 The computer's picture is made!
 It's a draw. The score is you 3, computer 3. Turns taken back: 1.
 The game is over. Type review, back or quit.
+> review
 1. e4 d4 (0-0)
 2. a4 a2 (1-0)
 3. c2 e2 (1-1) Missed a block. Better: a1

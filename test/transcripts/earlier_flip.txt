@@ -1,3 +1,5 @@
+# A flip stands when a later turn is taken back.
+$ tmp/main --seed 5 --second
 Two Pictures, One Gap (level normal, seed 5)
 
 Make your picture appear anywhere in the tray, turned any way but not mirrored.
@@ -27,6 +29,7 @@ The computer pushes e3 left.
   +--------------------+      //              //      //  //      //  //
 
 Your slide (30 turns left): e1 e2 e4 e5
+> flip
 You flip your picture.
 
     a   b   c   d   e
@@ -39,6 +42,7 @@ You flip your picture.
   +--------------------+      //              //      //  //      //  //
 
 Your slide (30 turns left): e1 e2 e4 e5
+> e1
 You push e1 down.
 The computer pushes d1 right.
 
@@ -52,6 +56,7 @@ The computer pushes d1 right.
   +--------------------+      //              //      //  //      //  //
 
 Your slide (29 turns left): a1 b1 c1 d2 d3 d4 d5
+> b1
 You push b1 right.
 The computer pushes a1 right.
 
@@ -65,9 +70,11 @@ The computer pushes a1 right.
   +--------------------+      //              //      //  //      //  //
 
 Your slide (28 turns left): a2 a3 a4 a5
+> review
 1. flip e1 d1 (0-0)
 2. b1 a1 (0-0)
 Your slide (28 turns left): a2 a3 a4 a5
+> back
 Took back 1 turn.
 
     a   b   c   d   e
@@ -80,8 +87,11 @@ Took back 1 turn.
   +--------------------+      //              //      //  //      //  //
 
 Your slide (29 turns left): a1 b1 c1 d2 d3 d4 d5
+> flip
 You can't flip your picture: you've used your flip.
 Your slide (29 turns left): a1 b1 c1 d2 d3 d4 d5
+> review
 1. flip e1 d1 (0-0)
 Your slide (29 turns left): a1 b1 c1 d2 d3 d4 d5
+> quit
 You left the game. The score is you 0, computer 0. Turns taken back: 1.

@@ -1,3 +1,5 @@
+# A flip in the first turn is taken back.
+$ tmp/main --seed 2
 Two Pictures, One Gap (level normal, seed 2)
 
 Make your picture appear anywhere in the tray, turned any way but not mirrored.
@@ -25,6 +27,7 @@ or whoever is ahead after 30 turns each.
   +--------------------+      ..              //      //  //      //  ..
 
 Your slide (30 turns left): a1 b2 b3 b4 b5 c1 d1 e1
+> flip
 You flip your picture.
 
     a   b   c   d   e
@@ -37,11 +40,14 @@ You flip your picture.
   +--------------------+      ..              //      //  //      //  ..
 
 Your slide (30 turns left): a1 b2 b3 b4 b5 c1 d1 e1
+> hint
 Your picture is 3 slides away, and the computer's is 2.
 Type hint again for a slide.
 Your slide (30 turns left): a1 b2 b3 b4 b5 c1 d1 e1
+> back 2
 You can't go back that far.
 Your slide (30 turns left): a1 b2 b3 b4 b5 c1 d1 e1
+> back
 Took back your flip.
 
     a   b   c   d   e
@@ -54,11 +60,14 @@ Took back your flip.
   +--------------------+      ..              //      //  //      //  ..
 
 Your slide (30 turns left): a1 b2 b3 b4 b5 c1 d1 e1
+> hint
 Your picture is 2 slides away, and the computer's is 2.
 Type hint again for a slide.
 Your slide (30 turns left): a1 b2 b3 b4 b5 c1 d1 e1
+> back
 You can't go back that far.
 Your slide (30 turns left): a1 b2 b3 b4 b5 c1 d1 e1
+> flip
 You flip your picture.
 
     a   b   c   d   e
@@ -71,6 +80,7 @@ You flip your picture.
   +--------------------+      ..              //      //  //      //  ..
 
 Your slide (30 turns left): a1 b2 b3 b4 b5 c1 d1 e1
+> back 1
 Took back your flip.
 
     a   b   c   d   e
@@ -83,6 +93,7 @@ Took back your flip.
   +--------------------+      ..              //      //  //      //  ..
 
 Your slide (30 turns left): a1 b2 b3 b4 b5 c1 d1 e1
+> d1
 You push d1 left.
 The computer pushes d4 up.
 
@@ -118,6 +129,8 @@ The computer's picture is made!
   +--------------------+      //              ##      ##  ##      ##  //
 
 Your slide (29 turns left): a4 b4 c4 d5 e4
+> review
 1. d1 d4 (1-1) Missed a block. Better: a1 b4 b5 c1 e1
 Your slide (29 turns left): a4 b4 c4 d5 e4
+> quit
 You left the game. The score is you 1, computer 1.

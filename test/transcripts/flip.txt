@@ -1,3 +1,5 @@
+# Hints and try follow a flip.
+$ tmp/main --seed 5
 Two Pictures, One Gap (level normal, seed 5)
 
 Make your picture appear anywhere in the tray, turned any way but not mirrored.
@@ -25,13 +27,17 @@ or whoever is ahead after 30 turns each.
   +--------------------+      //              //      //  //      //  //
 
 Your slide (30 turns left): a3 b3 c1 c2 c4 c5 d3 e3
+> hint
 Your picture is 2 slides away, and the computer's is 2.
 Type hint again for a slide.
 Your slide (30 turns left): a3 b3 c1 c2 c4 c5 d3 e3
+> flip 1
 That isn't a tile or a command. Name a tile, as in c2, or type help.
 Your slide (30 turns left): a3 b3 c1 c2 c4 c5 d3 e3
+> try flip
 That isn't a tile or a command. Name a tile, as in c2, or type help.
 Your slide (30 turns left): a3 b3 c1 c2 c4 c5 d3 e3
+>  FLIP 
 You flip your picture.
 
     a   b   c   d   e
@@ -44,13 +50,17 @@ You flip your picture.
   +--------------------+      //              //      //  //      //  //
 
 Your slide (30 turns left): a3 b3 c1 c2 c4 c5 d3 e3
+> hint
 Your picture is 1 slide away, and the computer's is 2.
 Type hint again for a slide.
 Your slide (30 turns left): a3 b3 c1 c2 c4 c5 d3 e3
+> flip
 You can't flip your picture: you've used your flip.
 Your slide (30 turns left): a3 b3 c1 c2 c4 c5 d3 e3
+> hint
 Try c5. It makes your picture.
 Your slide (30 turns left): a3 b3 c1 c2 c4 c5 d3 e3
+> try c5
 You would push c5 up.
 
     a   b   c   d   e
@@ -64,6 +74,7 @@ You would push c5 up.
 
 Your picture would be made.
 Your slide (30 turns left): a3 b3 c1 c2 c4 c5 d3 e3
+> back
 Took back your flip.
 
     a   b   c   d   e
@@ -76,8 +87,10 @@ Took back your flip.
   +--------------------+      //              //      //  //      //  //
 
 Your slide (30 turns left): a3 b3 c1 c2 c4 c5 d3 e3
+> review
 No turns yet.
 Your slide (30 turns left): a3 b3 c1 c2 c4 c5 d3 e3
+> show
 
     a   b   c   d   e
   +--------------------+     Your picture, any way up (0 of 3 made)
@@ -89,4 +102,5 @@ Your slide (30 turns left): a3 b3 c1 c2 c4 c5 d3 e3
   +--------------------+      //              //      //  //      //  //
 
 Your slide (30 turns left): a3 b3 c1 c2 c4 c5 d3 e3
+> quit
 You left the game. The score is you 0, computer 0.

@@ -1,3 +1,5 @@
+# A flip is reviewed, taken back and made again.
+$ tmp/main --seed 5 --level hard
 Two Pictures, One Gap (level hard, seed 5)
 
 Make your picture appear anywhere in the tray, turned any way but not mirrored.
@@ -25,6 +27,7 @@ or whoever is ahead after 30 turns each.
   +--------------------+      //              //      //  //      //  //
 
 Your slide (30 turns left): a3 b3 c1 c2 c4 c5 d3 e3
+> flip
 You flip your picture.
 
     a   b   c   d   e
@@ -37,6 +40,7 @@ You flip your picture.
   +--------------------+      //              //      //  //      //  //
 
 Your slide (30 turns left): a3 b3 c1 c2 c4 c5 d3 e3
+> b3
 You push b3 right.
 The computer pushes b4 up.
 
@@ -50,10 +54,13 @@ The computer pushes b4 up.
   +--------------------+      //              //      //  //      //  //
 
 Your slide (29 turns left): a4 b5 c4 d4 e4
+> flip
 You can't flip your picture: you've used your flip.
 Your slide (29 turns left): a4 b5 c4 d4 e4
+> review
 1. flip b3 b4 (0-0) Missed a point. Better: c5
 Your slide (29 turns left): a4 b5 c4 d4 e4
+> back
 Took back 1 turn.
 
     a   b   c   d   e
@@ -66,6 +73,7 @@ Took back 1 turn.
   +--------------------+      //              //      //  //      //  //
 
 Your slide (30 turns left): a3 b3 c1 c2 c4 c5 d3 e3
+> b3
 You push b3 right.
 The computer pushes b5 up.
 
@@ -79,8 +87,10 @@ The computer pushes b5 up.
   +--------------------+      //              //      //  //      //  //
 
 Your slide (29 turns left): a5 c5 d5 e5
+> review
 1. b3 b5 (0-0)
 Your slide (29 turns left): a5 c5 d5 e5
+> back
 Took back 1 turn.
 
     a   b   c   d   e
@@ -93,6 +103,7 @@ Took back 1 turn.
   +--------------------+      //              //      //  //      //  //
 
 Your slide (30 turns left): a3 b3 c1 c2 c4 c5 d3 e3
+> flip
 You flip your picture.
 
     a   b   c   d   e
@@ -105,6 +116,7 @@ You flip your picture.
   +--------------------+      //              //      //  //      //  //
 
 Your slide (30 turns left): a3 b3 c1 c2 c4 c5 d3 e3
+> b3
 You push b3 right.
 The computer pushes b4 up.
 
@@ -118,4 +130,5 @@ The computer pushes b4 up.
   +--------------------+      //              //      //  //      //  //
 
 Your slide (29 turns left): a4 b5 c4 d4 e4
+> q
 You left the game. The score is you 0, computer 0. Turns taken back: 2.

@@ -1,3 +1,5 @@
+# A flip is taken back before its slide.
+$ tmp/main --seed 76 --level easy
 Two Pictures, One Gap (level easy, seed 76)
 
 Make your picture appear anywhere in the tray, turned any way but not mirrored.
@@ -25,6 +27,7 @@ or whoever is ahead after 30 turns each.
   +--------------------+      ()              ()      ()  //      //  ()
 
 Your slide (30 turns left): a5 b5 c5 d5 e1 e2 e3 e4
+> a5
 You push a5 right.
 The computer pushes a4 down.
 
@@ -38,6 +41,7 @@ The computer pushes a4 down.
   +--------------------+      ()              ()      ()  //      //  ()
 
 Your slide (29 turns left): a1 a2 a3 b4 c4 d4 e4
+> flip
 You flip your picture.
 
     a   b   c   d   e
@@ -50,6 +54,7 @@ You flip your picture.
   +--------------------+      ()              ()      ()  //      //  ()
 
 Your slide (29 turns left): a1 a2 a3 b4 c4 d4 e4
+> back
 Took back 1 turn.
 
     a   b   c   d   e
@@ -62,6 +67,7 @@ Took back 1 turn.
   +--------------------+      ()              ()      ()  //      //  ()
 
 Your slide (30 turns left): a5 b5 c5 d5 e1 e2 e3 e4
+> a5
 You push a5 right.
 The computer pushes a4 down.
 
@@ -75,6 +81,7 @@ The computer pushes a4 down.
   +--------------------+      ()              ()      ()  //      //  ()
 
 Your slide (29 turns left): a1 a2 a3 b4 c4 d4 e4
+> flip
 You flip your picture.
 
     a   b   c   d   e
@@ -87,6 +94,7 @@ You flip your picture.
   +--------------------+      ()              ()      ()  //      //  ()
 
 Your slide (29 turns left): a1 a2 a3 b4 c4 d4 e4
+> a2
 You push a2 down.
 The computer pushes a1 down.
 
@@ -100,9 +108,11 @@ The computer pushes a1 down.
   +--------------------+      ()              ()      ()  //      //  ()
 
 Your slide (28 turns left): b1 c1 d1 e1
+> review
 1. a5 a4 (0-0)
 2. flip a2 a1 (0-0)
 Your slide (28 turns left): b1 c1 d1 e1
+> back 2
 Took back 2 turns.
 
     a   b   c   d   e
@@ -115,4 +125,5 @@ Took back 2 turns.
   +--------------------+      ()              ()      ()  //      //  ()
 
 Your slide (30 turns left): a5 b5 c5 d5 e1 e2 e3 e4
+> quit
 You left the game. The score is you 0, computer 0. Turns taken back: 3.

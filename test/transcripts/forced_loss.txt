@@ -1,3 +1,5 @@
+# A hint avoids a forced loss that ends with both pictures.
+$ tmp/main --seed 365 --level hard --second
 Two Pictures, One Gap (level hard, seed 365)
 
 Make your picture appear anywhere in the tray, turned any way but not mirrored.
@@ -27,6 +29,7 @@ The computer pushes e5 up.
   +--------------------+      ()              //      //  //      //  ()
 
 Your slide (30 turns left): a5 b5 c5 d5
+> a5
 You push a5 right.
 The computer pushes a1 down.
 
@@ -40,6 +43,7 @@ The computer pushes a1 down.
   +--------------------+      ()              //      //  //      //  ()
 
 Your slide (29 turns left): b1 c1 d1 e1
+> b1
 You push b1 left.
 The computer pushes d1 left.
 
@@ -53,6 +57,7 @@ The computer pushes d1 left.
   +--------------------+      ()              //      //  //      //  ()
 
 Your slide (28 turns left): d2 d3 d4 d5 e1
+> e1
 You push e1 left.
 The computer pushes e5 up.
 
@@ -66,6 +71,7 @@ The computer pushes e5 up.
   +--------------------+      ()              //      //  //      //  ()
 
 Your slide (27 turns left): a5 b5 c5 d5
+> d5
 You push d5 right.
 The computer pushes b5 right.
 
@@ -79,6 +85,7 @@ The computer pushes b5 right.
   +--------------------+      ()              //      //  //      //  ()
 
 Your slide (26 turns left): a5 b1 b2 b3 b4
+> a5
 You push a5 right.
 The computer pushes a1 down.
 
@@ -92,6 +99,7 @@ The computer pushes a1 down.
   +--------------------+      ()              //      //  //      //  ()
 
 Your slide (25 turns left): b1 c1 d1 e1
+> b1
 You push b1 left.
 The computer pushes e1 left.
 
@@ -116,6 +124,7 @@ The computer's picture is made!
   +--------------------+      ##              ..      ..  ##      ##  ##
 
 Your slide (24 turns left): e2 e3 e4 e5
+> e2
 You push e2 up.
 The computer pushes e5 up.
 
@@ -129,6 +138,7 @@ The computer pushes e5 up.
   +--------------------+      ##              ..      ..  ##      ##  ##
 
 Your slide (23 turns left): a5 b5 c5 d5
+> d5
 You push d5 right.
 The computer pushes a5 right.
 
@@ -153,6 +163,7 @@ The computer's picture is made!
   +--------------------+      ##              ..      ..  ..      ..  ##
 
 Your slide (22 turns left): a1 a2 a3 a4
+> a1
 You push a1 down.
 The computer pushes c1 left.
 
@@ -166,6 +177,7 @@ The computer pushes c1 left.
   +--------------------+      ##              ..      ..  ..      ..  ##
 
 Your slide (21 turns left): c2 c3 c4 c5 d1 e1
+> e1
 You push e1 left.
 The computer pushes e3 up.
 
@@ -179,6 +191,7 @@ The computer pushes e3 up.
   +--------------------+      ##              ..      ..  ..      ..  ##
 
 Your slide (20 turns left): a3 b3 c3 d3 e4 e5
+> e5
 You push e5 up.
 
     a   b   c   d   e
@@ -203,6 +216,7 @@ The computer pushes a5 right.
   +--------------------+      ##              ..      ..  ..      ..  ##
 
 Your slide (19 turns left): a1 a2 a3 a4
+> a2
 You push a2 down.
 The computer pushes a1 down.
 
@@ -216,6 +230,7 @@ The computer pushes a1 down.
   +--------------------+      ##              ..      ..  ..      ..  ##
 
 Your slide (18 turns left): b1 c1 d1 e1
+> b1
 You push b1 left.
 The computer pushes c1 left.
 
@@ -229,6 +244,7 @@ The computer pushes c1 left.
   +--------------------+      ##              ..      ..  ..      ..  ##
 
 Your slide (17 turns left): c2 c3 c4 c5 d1 e1
+> c2
 You push c2 up.
 The computer pushes c4 up.
 
@@ -242,6 +258,7 @@ The computer pushes c4 up.
   +--------------------+      ##              ..      ..  ..      ..  ##
 
 Your slide (16 turns left): a4 b4 c5 d4 e4
+> b4
 You push b4 right.
 The computer pushes a4 right.
 
@@ -255,9 +272,11 @@ The computer pushes a4 right.
   +--------------------+      ##              ..      ..  ..      ..  ##
 
 Your slide (15 turns left): a1 a2 a3 a5
+> hint
 Your picture is 2 slides away, and the computer's is 3.
 Type hint again for a slide.
 Your slide (15 turns left): a1 a2 a3 a5
+> hint
 Try a5. The computer can't make its picture in reply.
 If every slide were yours, a2 d2 would make your picture.
 Your slide (15 turns left): a1 a2 a3 a5

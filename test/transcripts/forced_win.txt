@@ -1,3 +1,5 @@
+# A hint finds a forced win that ends with both pictures.
+$ tmp/main --seed 228 --level easy
 Two Pictures, One Gap (level easy, seed 228)
 
 Make your picture appear anywhere in the tray, turned any way but not mirrored.
@@ -25,6 +27,7 @@ or whoever is ahead after 30 turns each.
   +--------------------+      ()              //      //  ..      ..  ()
 
 Your slide (30 turns left): a2 a3 a4 a5 b1 c1 d1 e1
+> e1
 You push e1 left.
 The computer pushes e3 up.
 
@@ -38,6 +41,7 @@ The computer pushes e3 up.
   +--------------------+      ()              //      //  ..      ..  ()
 
 Your slide (29 turns left): a3 b3 c3 d3 e4 e5
+> e4
 You push e4 up.
 The computer pushes e5 up.
 
@@ -51,6 +55,7 @@ The computer pushes e5 up.
   +--------------------+      ()              //      //  ..      ..  ()
 
 Your slide (28 turns left): a5 b5 c5 d5
+> a5
 You push a5 right.
 
     a   b   c   d   e
@@ -75,6 +80,7 @@ The computer pushes a1 down.
   +--------------------+      ()              //      //  ..      ..  ()
 
 Your slide (27 turns left): b1 c1 d1 e1
+> c1
 You push c1 left.
 The computer pushes d1 left.
 
@@ -88,6 +94,7 @@ The computer pushes d1 left.
   +--------------------+      ()              //      //  ..      ..  ()
 
 Your slide (26 turns left): d2 d3 d4 d5 e1
+> d2
 You push d2 up.
 The computer pushes d4 up.
 
@@ -101,6 +108,7 @@ The computer pushes d4 up.
   +--------------------+      ()              //      //  ..      ..  ()
 
 Your slide (25 turns left): a4 b4 c4 d5 e4
+> b4
 You push b4 right.
 The computer pushes a4 right.
 
@@ -114,6 +122,7 @@ The computer pushes a4 right.
   +--------------------+      ()              //      //  ..      ..  ()
 
 Your slide (24 turns left): a1 a2 a3 a5
+> a5
 You push a5 up.
 The computer pushes b5 left.
 
@@ -127,6 +136,7 @@ The computer pushes b5 left.
   +--------------------+      ()              //      //  ..      ..  ()
 
 Your slide (23 turns left): b1 b2 b3 b4 c5 d5 e5
+> d5
 You push d5 left.
 
     a   b   c   d   e
@@ -151,6 +161,7 @@ The computer pushes e5 left.
   +--------------------+      ()              //      //  ..      ..  ()
 
 Your slide (22 turns left): e1 e2 e3 e4
+> e1
 You push e1 down.
 The computer pushes b1 right.
 
@@ -164,6 +175,7 @@ The computer pushes b1 right.
   +--------------------+      ()              //      //  ..      ..  ()
 
 Your slide (21 turns left): a1 b2 b3 b4 b5
+> a1
 You push a1 right.
 The computer pushes a2 up.
 
@@ -177,6 +189,7 @@ The computer pushes a2 up.
   +--------------------+      ()              //      //  ..      ..  ()
 
 Your slide (20 turns left): a3 a4 a5 b2 c2 d2 e2
+> d2
 You push d2 left.
 The computer pushes d1 down.
 
@@ -190,9 +203,11 @@ The computer pushes d1 down.
   +--------------------+      ()              //      //  ..      ..  ()
 
 Your slide (19 turns left): a1 b1 c1 e1
+> hint
 Your picture is 3 slides away, and the computer's is 3.
 Type hint again for a slide.
 Your slide (19 turns left): a1 b1 c1 e1
+> hint
 Try a1. The computer can't make its picture in reply.
 If every slide were yours, a1 a2 e2 would make the computer's picture on the way to yours.
 Your slide (19 turns left): a1 b1 c1 e1

@@ -1,3 +1,5 @@
+# The last slide is tried, reviewed and taken back.
+$ tmp/main --seed 21 --level easy --second
 Two Pictures, One Gap (level easy, seed 21)
 
 Make your picture appear anywhere in the tray, turned any way but not mirrored.
@@ -27,6 +29,7 @@ The computer pushes d5 left.
   +--------------------+      ..              ..      ..  ##      ##  ..
 
 Your slide (30 turns left): d1 d2 d3 d4 e5
+> d4
 You push d4 down.
 The computer pushes b4 right.
 
@@ -40,6 +43,7 @@ The computer pushes b4 right.
   +--------------------+      ..              ..      ..  ##      ##  ..
 
 Your slide (29 turns left): a4 b1 b2 b3 b5
+> b3
 You push b3 down.
 The computer pushes c3 left.
 
@@ -53,6 +57,7 @@ The computer pushes c3 left.
   +--------------------+      ..              ..      ..  ##      ##  ..
 
 Your slide (28 turns left): c1 c2 c4 c5 d3 e3
+> c2
 You push c2 down.
 The computer pushes d2 left.
 
@@ -66,6 +71,7 @@ The computer pushes d2 left.
   +--------------------+      ..              ..      ..  ##      ##  ..
 
 Your slide (27 turns left): d1 d3 d4 d5 e2
+> d5
 You push d5 up.
 The computer pushes c5 right.
 
@@ -79,6 +85,7 @@ The computer pushes c5 right.
   +--------------------+      ..              ..      ..  ##      ##  ..
 
 Your slide (26 turns left): a5 b5 c1 c2 c3 c4
+> c2
 You push c2 down.
 The computer pushes b2 right.
 
@@ -92,6 +99,7 @@ The computer pushes b2 right.
   +--------------------+      ..              ..      ..  ##      ##  ..
 
 Your slide (25 turns left): a2 b1 b3 b4 b5
+> b1
 You push b1 down.
 The computer pushes a1 right.
 
@@ -105,6 +113,7 @@ The computer pushes a1 right.
   +--------------------+      ..              ..      ..  ##      ##  ..
 
 Your slide (24 turns left): a2 a3 a4 a5
+> a5
 You push a5 up.
 The computer pushes e5 left.
 
@@ -118,6 +127,7 @@ The computer pushes e5 left.
   +--------------------+      ..              ..      ..  ##      ##  ..
 
 Your slide (23 turns left): e1 e2 e3 e4
+> e2
 You push e2 down.
 The computer pushes b2 right.
 
@@ -131,6 +141,7 @@ The computer pushes b2 right.
   +--------------------+      ..              ..      ..  ##      ##  ..
 
 Your slide (22 turns left): a2 b1 b3 b4 b5
+> a2
 You push a2 right.
 The computer pushes a3 up.
 
@@ -144,6 +155,7 @@ The computer pushes a3 up.
   +--------------------+      ..              ..      ..  ##      ##  ..
 
 Your slide (21 turns left): a4 a5 b3 c3 d3 e3
+> a5
 You push a5 up.
 The computer pushes d5 left.
 
@@ -157,6 +169,7 @@ The computer pushes d5 left.
   +--------------------+      ..              ..      ..  ##      ##  ..
 
 Your slide (20 turns left): d1 d2 d3 d4 e5
+> e5
 You push e5 left.
 The computer pushes e3 down.
 
@@ -170,6 +183,7 @@ The computer pushes e3 down.
   +--------------------+      ..              ..      ..  ##      ##  ..
 
 Your slide (19 turns left): a3 b3 c3 d3 e1 e2
+> e1
 You push e1 down.
 The computer pushes d1 right.
 
@@ -183,6 +197,7 @@ The computer pushes d1 right.
   +--------------------+      ..              ..      ..  ##      ##  ..
 
 Your slide (18 turns left): a1 b1 c1 d2 d3 d4 d5
+> d3
 You push d3 up.
 
     a   b   c   d   e
@@ -207,6 +222,7 @@ The computer pushes d4 up.
   +--------------------+      ..              ..      ..  ##      ##  ..
 
 Your slide (17 turns left): a4 b4 c4 d5 e4
+> a4
 You push a4 right.
 The computer pushes a5 up.
 
@@ -220,6 +236,7 @@ The computer pushes a5 up.
   +--------------------+      ..              ..      ..  ##      ##  ..
 
 Your slide (16 turns left): b5 c5 d5 e5
+> b5
 You push b5 left.
 The computer pushes c5 left.
 
@@ -233,6 +250,7 @@ The computer pushes c5 left.
   +--------------------+      ..              ..      ..  ##      ##  ..
 
 Your slide (15 turns left): c1 c2 c3 c4 d5 e5
+> e5
 You push e5 left.
 The computer pushes e4 down.
 
@@ -246,6 +264,7 @@ The computer pushes e4 down.
   +--------------------+      ..              ..      ..  ##      ##  ..
 
 Your slide (14 turns left): a4 b4 c4 d4 e1 e2 e3
+> e1
 You push e1 down.
 The computer pushes c1 right.
 
@@ -259,6 +278,7 @@ The computer pushes c1 right.
   +--------------------+      ..              ..      ..  ##      ##  ..
 
 Your slide (13 turns left): a1 b1 c2 c3 c4 c5
+> c3
 You push c3 up.
 The computer pushes c5 up.
 
@@ -272,6 +292,7 @@ The computer pushes c5 up.
   +--------------------+      ..              ..      ..  ##      ##  ..
 
 Your slide (12 turns left): a5 b5 d5 e5
+> d5
 You push d5 left.
 The computer pushes d3 down.
 
@@ -285,6 +306,7 @@ The computer pushes d3 down.
   +--------------------+      ..              ..      ..  ##      ##  ..
 
 Your slide (11 turns left): a3 b3 c3 d1 d2 e3
+> b3
 You push b3 right.
 The computer pushes b4 up.
 
@@ -298,6 +320,7 @@ The computer pushes b4 up.
   +--------------------+      ..              ..      ..  ##      ##  ..
 
 Your slide (10 turns left): a4 b5 c4 d4 e4
+> c4
 You push c4 left.
 The computer pushes c1 down.
 
@@ -311,6 +334,7 @@ The computer pushes c1 down.
   +--------------------+      ..              ..      ..  ##      ##  ..
 
 Your slide (9 turns left): a1 b1 d1 e1
+> e1
 You push e1 left.
 The computer pushes e3 up.
 
@@ -324,6 +348,7 @@ The computer pushes e3 up.
   +--------------------+      ..              ..      ..  ##      ##  ..
 
 Your slide (8 turns left): a3 b3 c3 d3 e4 e5
+> a3
 You push a3 right.
 The computer pushes a4 up.
 
@@ -337,6 +362,7 @@ The computer pushes a4 up.
   +--------------------+      ..              ..      ..  ##      ##  ..
 
 Your slide (7 turns left): a5 b4 c4 d4 e4
+> c4
 You push c4 left.
 The computer pushes c2 down.
 
@@ -350,6 +376,7 @@ The computer pushes c2 down.
   +--------------------+      ..              ..      ..  ##      ##  ..
 
 Your slide (6 turns left): a2 b2 c1 d2 e2
+> c1
 You push c1 down.
 The computer pushes e1 left.
 
@@ -363,6 +390,7 @@ The computer pushes e1 left.
   +--------------------+      ..              ..      ..  ##      ##  ..
 
 Your slide (5 turns left): e2 e3 e4 e5
+> e5
 You push e5 up.
 The computer pushes d5 right.
 
@@ -376,6 +404,7 @@ The computer pushes d5 right.
   +--------------------+      ..              ..      ..  ##      ##  ..
 
 Your slide (4 turns left): a5 b5 c5 d1 d2 d3 d4
+> d4
 You push d4 down.
 The computer pushes c4 right.
 
@@ -389,6 +418,7 @@ The computer pushes c4 right.
   +--------------------+      ..              ..      ..  ##      ##  ..
 
 Your slide (3 turns left): a4 b4 c1 c2 c3 c5
+> c5
 You push c5 up.
 The computer pushes e5 left.
 
@@ -402,6 +432,7 @@ The computer pushes e5 left.
   +--------------------+      ..              ..      ..  ##      ##  ..
 
 Your slide (2 turns left): e1 e2 e3 e4
+> e3
 You push e3 down.
 The computer pushes a3 right.
 
@@ -426,6 +457,7 @@ The computer's picture is made!
   +--------------------+      ##              ()      ()  ..      ..  ##
 
 Your slide (1 turn left): a1 a2 a4 a5
+> try a1 a2
 You would push a1 down.
 
     a   b   c   d   e
@@ -440,10 +472,12 @@ You would push a1 down.
 Your picture would be made.
 That would be the last slide.
 Your slide (1 turn left): a1 a2 a4 a5
+> a5
 You push a5 up.
 That was the last slide.
 It's a draw. The score is you 1, computer 1.
 The game is over. Type review, back or quit.
+> review
 1. d4 b4 (0-0)
 2. b3 c3 (0-0)
 3. c2 d2 (0-0)
@@ -475,6 +509,7 @@ The game is over. Type review, back or quit.
 29. e3 a3 (1-1) Missed a block. Better: e1 e2 e4
 30. a5 (1-1) Missed a point. Better: a1
 The game is over. Type review, back or quit.
+> back
 Took back 1 turn.
 
     a   b   c   d   e
@@ -487,6 +522,7 @@ Took back 1 turn.
   +--------------------+      ##              ()      ()  ..      ..  ##
 
 Your slide (1 turn left): a1 a2 a4 a5
+> a1
 You push a1 down.
 
     a   b   c   d   e

@@ -1,3 +1,5 @@
+# A hint puts off a loss, and says that its route's last slide would lose.
+$ tmp/main --seed 171 --level easy --second
 Two Pictures, One Gap (level easy, seed 171)
 
 Make your picture appear anywhere in the tray, turned any way but not mirrored.
@@ -27,6 +29,7 @@ The computer pushes b1 right.
   +--------------------+      ..              //      //  ()      ()  ..
 
 Your slide (30 turns left): a1 b2 b3 b4 b5
+> a1
 You push a1 right.
 The computer pushes a3 up.
 
@@ -40,6 +43,7 @@ The computer pushes a3 up.
   +--------------------+      ..              //      //  ()      ()  ..
 
 Your slide (29 turns left): a4 a5 b3 c3 d3 e3
+> c3
 You push c3 left.
 The computer pushes c1 down.
 
@@ -53,6 +57,7 @@ The computer pushes c1 down.
   +--------------------+      ..              //      //  ()      ()  ..
 
 Your slide (28 turns left): a1 b1 d1 e1
+> a1
 You push a1 right.
 The computer pushes a2 up.
 
@@ -66,6 +71,7 @@ The computer pushes a2 up.
   +--------------------+      ..              //      //  ()      ()  ..
 
 Your slide (27 turns left): a3 a4 a5 b2 c2 d2 e2
+> a3
 You push a3 up.
 The computer pushes a4 up.
 
@@ -79,6 +85,7 @@ The computer pushes a4 up.
   +--------------------+      ..              //      //  ()      ()  ..
 
 Your slide (26 turns left): a5 b4 c4 d4 e4
+> a5
 You push a5 up.
 The computer pushes e5 left.
 
@@ -92,6 +99,7 @@ The computer pushes e5 left.
   +--------------------+      ..              //      //  ()      ()  ..
 
 Your slide (25 turns left): e1 e2 e3 e4
+> e4
 You push e4 down.
 The computer pushes e1 down.
 
@@ -116,6 +124,7 @@ The computer's picture is made!
   +--------------------+      //              ..      ..  ##      ##  //
 
 Your slide (24 turns left): a1 b1 c1 d1
+> d1
 You push d1 right.
 The computer pushes a1 right.
 
@@ -129,6 +138,7 @@ The computer pushes a1 right.
   +--------------------+      //              ..      ..  ##      ##  //
 
 Your slide (23 turns left): a2 a3 a4 a5
+> a2
 You push a2 up.
 The computer pushes e2 left.
 
@@ -142,6 +152,7 @@ The computer pushes e2 left.
   +--------------------+      //              ..      ..  ##      ##  //
 
 Your slide (22 turns left): e1 e3 e4 e5
+> e1
 You push e1 down.
 The computer pushes d1 right.
 
@@ -155,6 +166,7 @@ The computer pushes d1 right.
   +--------------------+      //              ..      ..  ##      ##  //
 
 Your slide (21 turns left): a1 b1 c1 d2 d3 d4 d5
+> a1
 You push a1 right.
 
     a   b   c   d   e
@@ -179,6 +191,7 @@ The computer pushes a3 up.
   +--------------------+      //              ..      ..  ##      ##  //
 
 Your slide (20 turns left): a4 a5 b3 c3 d3 e3
+> b3
 You push b3 left.
 The computer pushes e3 left.
 
@@ -203,6 +216,7 @@ The computer's picture is made!
   +--------------------+      ..              ()      ()  //      //  ..
 
 Your slide (19 turns left): e1 e2 e4 e5
+> e5
 You push e5 up.
 The computer pushes d5 right.
 
@@ -216,9 +230,11 @@ The computer pushes d5 right.
   +--------------------+      ..              ()      ()  //      //  ..
 
 Your slide (18 turns left): a5 b5 c5 d1 d2 d3 d4
+> hint
 Your picture is 2 slides away, and the computer's is 1.
 Type hint again for a slide.
 Your slide (18 turns left): a5 b5 c5 d1 d2 d3 d4
+> hint
 Try c5. The computer can't make its picture in reply.
 If every slide were yours, d2 a2 would give the computer the game.
 Your slide (18 turns left): a5 b5 c5 d1 d2 d3 d4

@@ -1,3 +1,5 @@
+# A hint's route stops at the slide that would lose.
+$ tmp/main --seed 550 --second
 Two Pictures, One Gap (level normal, seed 550)
 
 Make your picture appear anywhere in the tray, turned any way but not mirrored.
@@ -27,6 +29,7 @@ The computer pushes e2 down.
   +--------------------+      ()              ##      ##  ..      ..  ()
 
 Your slide (30 turns left): a2 b2 c2 d2 e1
+> e1
 You push e1 down.
 The computer pushes a1 right.
 
@@ -40,6 +43,7 @@ The computer pushes a1 right.
   +--------------------+      ()              ##      ##  ..      ..  ()
 
 Your slide (29 turns left): a2 a3 a4 a5
+> a2
 You push a2 up.
 The computer pushes a5 up.
 
@@ -64,6 +68,7 @@ The computer's picture is made!
   +--------------------+      ..              ##      ##  ()      ()  ..
 
 Your slide (28 turns left): b5 c5 d5 e5
+> c5
 You push c5 left.
 The computer pushes c1 down.
 
@@ -77,6 +82,7 @@ The computer pushes c1 down.
   +--------------------+      ..              ##      ##  ()      ()  ..
 
 Your slide (27 turns left): a1 b1 d1 e1
+> b1
 You push b1 right.
 
     a   b   c   d   e
@@ -101,9 +107,11 @@ The computer pushes b5 up.
   +--------------------+      ##              //      //  //      //  ##
 
 Your slide (26 turns left): a5 c5 d5 e5
+> hint
 Your picture is 3 slides away, and the computer's is 1.
 Type hint again for a slide.
 Your slide (26 turns left): a5 c5 d5 e5
+> hint
 Try a5. The computer can't make its picture in reply.
 If every slide were yours, d5 would give the computer the game.
 Your slide (26 turns left): a5 c5 d5 e5

@@ -1,3 +1,5 @@
+# A review faults the point that a hint passed up.
+$ tmp/main --seed 395 --level hard --second
 Two Pictures, One Gap (level hard, seed 395)
 
 Make your picture appear anywhere in the tray, turned any way but not mirrored.
@@ -27,6 +29,7 @@ The computer pushes e5 left.
   +--------------------+      ##              //      //  ##      ##  ##
 
 Your slide (30 turns left): e1 e2 e3 e4
+> e2
 You push e2 down.
 The computer pushes e1 down.
 
@@ -40,6 +43,7 @@ The computer pushes e1 down.
   +--------------------+      ##              //      //  ##      ##  ##
 
 Your slide (29 turns left): a1 b1 c1 d1
+> b1
 You push b1 right.
 
     a   b   c   d   e
@@ -64,6 +68,7 @@ The computer pushes a1 right.
   +--------------------+      ##              //      //  ()      ()  ##
 
 Your slide (28 turns left): a2 a3 a4 a5
+> a2
 You push a2 up.
 The computer pushes a4 up.
 
@@ -88,6 +93,7 @@ The computer's picture is made!
   +--------------------+      ()              ()      ()  //      //  ()
 
 Your slide (27 turns left): a5 b4 c4 d4 e4
+> d4
 You push d4 left.
 The computer pushes e4 left.
 
@@ -101,6 +107,7 @@ The computer pushes e4 left.
   +--------------------+      ()              ()      ()  //      //  ()
 
 Your slide (26 turns left): e1 e2 e3 e5
+> e1
 You push e1 down.
 The computer pushes b1 right.
 
@@ -114,12 +121,15 @@ The computer pushes b1 right.
   +--------------------+      ()              ()      ()  //      //  ()
 
 Your slide (25 turns left): a1 b2 b3 b4 b5
+> hint
 Your picture is 1 slide away, and the computer's is 1.
 Type hint again for a slide.
 Your slide (25 turns left): a1 b2 b3 b4 b5
+> hint
 Try a1. The computer can't make its picture in reply.
 Making your picture now would hand the computer its winning one.
 Your slide (25 turns left): a1 b2 b3 b4 b5
+> b5
 You push b5 up.
 
     a   b   c   d   e
@@ -145,6 +155,7 @@ Your picture is made!
 The computer's picture is made!
 The computer wins. The score is you 1, computer 3.
 The game is over. Type review, back or quit.
+> review
 1. e2 e1 (0-0)
 2. b1 a1 (0-1) Gave away a point. Better: d1
 3. a2 a4 (0-2)
@@ -152,8 +163,10 @@ The game is over. Type review, back or quit.
 5. e1 b1 (0-2)
 6. b5 (1-3) Gave away a point. Better: a1
 The game is over. Type review, back or quit.
+> back 7
 You can't go back that far.
 The game is over. Type review, back or quit.
+> back 6
 Took back 6 turns.
 
     a   b   c   d   e

@@ -1,3 +1,5 @@
+# A refused flip is kept for a later picture.
+$ tmp/main --seed 25 --level easy
 Two Pictures, One Gap (level easy, seed 25)
 
 Make your picture appear anywhere in the tray, turned any way but not mirrored.
@@ -25,8 +27,10 @@ or whoever is ahead after 30 turns each.
   +--------------------+      ..              ()      ()  ..      ..  ..
 
 Your slide (30 turns left): a1 a2 a3 a5 b4 c4 d4 e4
+> flip
 You can't flip your picture: it would be the same.
 Your slide (30 turns left): a1 a2 a3 a5 b4 c4 d4 e4
+> a1
 You push a1 down.
 The computer pushes b1 left.
 
@@ -40,6 +44,7 @@ The computer pushes b1 left.
   +--------------------+      ..              ()      ()  ..      ..  ..
 
 Your slide (29 turns left): b2 b3 b4 b5 c1 d1 e1
+> d1
 You push d1 left.
 
     a   b   c   d   e
@@ -64,6 +69,7 @@ The computer pushes d5 up.
   +--------------------+      ..              ()      ()  ..      ..  ..
 
 Your slide (28 turns left): a5 b5 c5 e5
+> flip
 You flip your picture.
 
     a   b   c   d   e
@@ -76,9 +82,11 @@ You flip your picture.
   +--------------------+      ..              ()      ()  ..      ..  ..
 
 Your slide (28 turns left): a5 b5 c5 e5
+> hint
 Your picture is 2 slides away, and the computer's is 2.
 Type hint again for a slide.
 Your slide (28 turns left): a5 b5 c5 e5
+> review
 1. a1 b1 (0-0)
 2. d1 d5 (1-0)
 Your slide (28 turns left): a5 b5 c5 e5

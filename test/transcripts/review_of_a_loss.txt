@@ -1,3 +1,5 @@
+# A lost game is reviewed, and played on from a mistake.
+$ tmp/main --seed 94
 Two Pictures, One Gap (level normal, seed 94)
 
 Make your picture appear anywhere in the tray, turned any way but not mirrored.
@@ -25,6 +27,7 @@ or whoever is ahead after 30 turns each.
   +--------------------+      //              ##      ##  //      //  //
 
 Your slide (30 turns left): a1 a2 a4 a5 b3 c3 d3 e3
+> a1
 You push a1 down.
 The computer pushes e1 left.
 
@@ -38,6 +41,7 @@ The computer pushes e1 left.
   +--------------------+      //              ##      ##  //      //  //
 
 Your slide (29 turns left): e2 e3 e4 e5
+> e4
 You push e4 up.
 The computer pushes d4 right.
 
@@ -62,6 +66,7 @@ The computer's picture is made!
   +--------------------+      ##              ##      ##  ..      ..  ##
 
 Your slide (28 turns left): a4 b4 c4 d1 d2 d3 d5
+> d5
 You push d5 up.
 The computer pushes b5 right.
 
@@ -75,6 +80,7 @@ The computer pushes b5 right.
   +--------------------+      ##              ##      ##  ..      ..  ##
 
 Your slide (27 turns left): a5 b1 b2 b3 b4
+> b4
 You push b4 down.
 The computer pushes d4 left.
 
@@ -88,6 +94,7 @@ The computer pushes d4 left.
   +--------------------+      ##              ##      ##  ..      ..  ##
 
 Your slide (26 turns left): d1 d2 d3 d5 e4
+> d3
 You push d3 down.
 
     a   b   c   d   e
@@ -112,6 +119,7 @@ The computer pushes a3 right.
   +--------------------+      //              ()      ()  ()      ()  //
 
 Your slide (25 turns left): a1 a2 a4 a5
+> a4
 You push a4 up.
 
     a   b   c   d   e
@@ -126,6 +134,7 @@ You push a4 up.
 The computer's picture is made!
 The computer wins. The score is you 0, computer 3.
 The game is over. Type review, back or quit.
+> review
 1. a1 e1 (0-0)
 2. e4 d4 (0-1) Missed a block. Better: e2 e3
 3. d5 b5 (0-1) Missed a point. Better: a4
@@ -133,8 +142,11 @@ The game is over. Type review, back or quit.
 5. d3 a3 (0-2) Gave away a point. Better: d5 e4
 6. a4 (0-3)
 The game is over. Type review, back or quit.
+> hint
 The game is over. Type review, back or quit.
+> a1
 The game is over. Type review, back or quit.
+> back 4
 Took back 4 turns.
 
     a   b   c   d   e
@@ -147,6 +159,7 @@ Took back 4 turns.
   +--------------------+      ##              ##      ##  ..      ..  ##
 
 Your slide (28 turns left): a4 b4 c4 d1 d2 d3 d5
+> a4
 You push a4 right.
 
     a   b   c   d   e
@@ -171,6 +184,7 @@ The computer pushes a5 up.
   +--------------------+      ##              ##      ##  ..      ..  ##
 
 Your slide (27 turns left): b5 c5 d5 e5
+> review
 1. a1 e1 (0-0)
 2. e4 d4 (0-1) Missed a block. Better: e2 e3
 3. a4 a5 (1-1)

@@ -1,3 +1,5 @@
+# At 2-2, a hint passes up the draw for a forced win.
+$ tmp/main --seed 8193 --level easy
 Two Pictures, One Gap (level easy, seed 8193)
 
 Make your picture appear anywhere in the tray, turned any way but not mirrored.
@@ -25,6 +27,7 @@ or whoever is ahead after 30 turns each.
   +--------------------+      ##              ()      ()  //      //  ##
 
 Your slide (30 turns left): a5 b5 c5 d1 d2 d3 d4 e5
+> d3
 You push d3 down.
 The computer pushes a3 right.
 
@@ -60,6 +63,7 @@ The computer's picture is made!
   +--------------------+      ()              //      //  ()      ()  ()
 
 Your slide (29 turns left): a1 a2 a4 a5
+> a5
 You push a5 up.
 The computer pushes b5 left.
 
@@ -73,6 +77,7 @@ The computer pushes b5 left.
   +--------------------+      ()              //      //  ()      ()  ()
 
 Your slide (28 turns left): b1 b2 b3 b4 c5 d5 e5
+> e5
 You push e5 left.
 
     a   b   c   d   e
@@ -97,6 +102,7 @@ The computer pushes e3 down.
   +--------------------+      ()              //      //  ()      ()  ()
 
 Your slide (27 turns left): a3 b3 c3 d3 e1 e2
+> a3
 You push a3 right.
 
     a   b   c   d   e
@@ -121,12 +127,15 @@ The computer pushes a4 up.
   +--------------------+      ..              ..      ..  ()      ()  ..
 
 Your slide (26 turns left): a5 b4 c4 d4 e4
+> hint
 Your picture is 1 slide away, and the computer's is 1.
 Type hint again for a slide.
 Your slide (26 turns left): a5 b4 c4 d4 e4
+> hint
 Try a5. The computer can't make its picture in reply.
 Making your picture now would only draw.
 Your slide (26 turns left): a5 b4 c4 d4 e4
+> a5
 You push a5 up.
 The computer pushes d5 left.
 
@@ -140,6 +149,7 @@ The computer pushes d5 left.
   +--------------------+      ..              ..      ..  ()      ()  ..
 
 Your slide (25 turns left): d1 d2 d3 d4 e5
+> review
 1. d3 a3 (1-1) Missed a block. Better: a5 b5 c5 e5
 2. a5 b5 (1-1)
 3. e5 e3 (2-1)

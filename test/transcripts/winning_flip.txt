@@ -1,3 +1,5 @@
+# A flip wins the game, and is taken back after the verdict.
+$ tmp/main --seed 28 --level easy
 Two Pictures, One Gap (level easy, seed 28)
 
 Make your picture appear anywhere in the tray, turned any way but not mirrored.
@@ -25,6 +27,7 @@ or whoever is ahead after 30 turns each.
   +--------------------+      ##              ..      ..  ..      ..  ##
 
 Your slide (30 turns left): a1 a2 a4 a5 b3 c3 d3 e3
+> a1
 You push a1 down.
 The computer pushes c1 left.
 
@@ -38,6 +41,7 @@ The computer pushes c1 left.
   +--------------------+      ##              ..      ..  ..      ..  ##
 
 Your slide (29 turns left): c2 c3 c4 c5 d1 e1
+> e1
 You push e1 left.
 The computer pushes e3 up.
 
@@ -51,6 +55,7 @@ The computer pushes e3 up.
   +--------------------+      ##              ..      ..  ..      ..  ##
 
 Your slide (28 turns left): a3 b3 c3 d3 e4 e5
+> e5
 You push e5 up.
 The computer pushes d5 right.
 
@@ -64,6 +69,7 @@ The computer pushes d5 right.
   +--------------------+      ##              ..      ..  ..      ..  ##
 
 Your slide (27 turns left): a5 b5 c5 d1 d2 d3 d4
+> a5
 You push a5 right.
 
     a   b   c   d   e
@@ -88,6 +94,7 @@ The computer pushes a4 down.
   +--------------------+      ##              ..      ..  ..      ..  ##
 
 Your slide (26 turns left): a1 a2 a3 b4 c4 d4 e4
+> a1
 You push a1 down.
 The computer pushes d1 left.
 
@@ -101,6 +108,7 @@ The computer pushes d1 left.
   +--------------------+      ##              ..      ..  ..      ..  ##
 
 Your slide (25 turns left): d2 d3 d4 d5 e1
+> d4
 You push d4 up.
 
     a   b   c   d   e
@@ -136,6 +144,7 @@ The computer's picture is made!
   +--------------------+      ()              ()      ()  ..      ..  ()
 
 Your slide (24 turns left): a4 b4 c1 c2 c3 c5
+> flip
 You flip your picture.
 
     a   b   c   d   e
@@ -148,6 +157,7 @@ You flip your picture.
   +--------------------+      ()              ()      ()  ..      ..  ()
 
 Your slide (24 turns left): a4 b4 c1 c2 c3 c5
+> c1
 You push c1 down.
 
     a   b   c   d   e
@@ -162,7 +172,9 @@ You push c1 down.
 Your picture is made!
 You win! The score is you 3, computer 1.
 The game is over. Type review, back or quit.
+> flip
 The game is over. Type review, back or quit.
+> review
 1. a1 c1 (0-0)
 2. e1 e3 (0-0)
 3. e5 d5 (0-0)
@@ -171,6 +183,7 @@ The game is over. Type review, back or quit.
 6. d4 c4 (2-1)
 7. flip c1 (3-1)
 The game is over. Type review, back or quit.
+> back
 Took back 1 turn.
 
     a   b   c   d   e
@@ -183,6 +196,7 @@ Took back 1 turn.
   +--------------------+      ()              ()      ()  ..      ..  ()
 
 Your slide (24 turns left): a4 b4 c1 c2 c3 c5
+> hint
 Your picture is 2 slides away, and the computer's is 2.
 Type hint again for a slide.
 Your slide (24 turns left): a4 b4 c1 c2 c3 c5

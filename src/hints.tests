@@ -1,6 +1,6 @@
 import ./game { Player }
 import ./grid { Cell }
-import ./samples { at, careless_turns, drawable_turns, game_after }
+import ./samples { advised_in, drawable_turns, game_after, sample_turns }
 
 test "following the advice beats the easy computer, and its promises come true" {
   distances = Distances.new()
@@ -8,39 +8,25 @@ test "following the advice beats the easy computer, and its promises come true" 
   while game.outcome() is none {
     before = game
     is_close = nudge(game, distances)[0].starts_with("Your picture is 1 slide away")
-    line = advice(game, distances)[0]
-    game.play(at(line[4..6]), distances)
+    lines = advice(game, distances)
+    game.play(advised_in(lines), distances)
     expect is_close == (game.human.score > before.human.score)
-    expect is_close == line.contains("It makes your picture")
+    expect is_close == lines[0].contains("It makes your picture")
 
     if game.outcome() is none {
       game.play(computer.choose(game, :easy, distances, edit rng), distances)
     }
 
-    if line.contains("can't make its picture") { expect game.computer == before.computer }
+    if lines[0].contains("can't make its picture") { expect game.computer == before.computer }
   }
 
   expect game.outcome() == :won(:human)
 }
 
-// The human's turns in some games between two easy players, who take turns to start.
-fn sample_turns(games: Int, distances: Distances) -> List<Game> {
-  var turns = List<Game>(), rng = random.new(5)
-  for seed in 0..games {
-    var game = Game.new(random.new(seed), Player.all[seed % 2], distances)
-    while game.outcome() is none {
-      if game.to_move == :human { turns.push(game) }
-      game.play(computer.choose(game, :easy, distances, edit rng), distances)
-    }
-  }
-
-  turns
-}
-
 test "a nudge gives each player's own distance" {
   distances = Distances.new()
   var unequal = 0
-  for game in sample_turns(5, distances) {
+  for game in sample_turns(5, :careful, distances) {
     mine = distances.to(game.human.picture, game.tray)
     its = distances.to(game.computer.picture, game.tray)
     noun = if mine == 1 { "slide" } else { "slides" }
@@ -52,26 +38,35 @@ test "a nudge gives each player's own distance" {
   expect unequal > 20
 }
 
-// These games have no turn in which the advice has to pass up a point.
-test "advice names the hard computer's slide, and the route if that's longer" {
+// In general a hint strays from the hard computer's slide for other reasons too, such as a forced
+// win or a block that has to be made. These two games have no such turn.
+test "in two plain games, advice is a clinch, or else the hard computer's slide and any route" {
   distances = Distances.new()
-  for game in sample_turns(2, distances) {
+  var clinches = 0
+  for game in sample_turns(2, :careful, distances) {
     lines = advice(game, distances)
-    if wins_by_computers_point(game, at(lines[0][4..6]), distances) { continue }
+    advised = advised_in(lines)
+    if wins_by_computers_point(game, advised, distances) {
+      expect lines.size == 1
+      clinches += 1
+      continue
+    }
 
     var rng = random.new(0)
-    expect at(lines[0][4..6]) == computer.choose(game, :hard, distances, edit rng)
+    expect advised == computer.choose(game, :hard, distances, edit rng)
 
     is_close = distances.to(game.human.picture, game.tray) == 1
     expect lines[1..] == if is_close { List<Text>() } else { [describe_route(game, distances)] }
   }
+
+  expect clinches == 5
 }
 
 test "what advice says of its route comes true when the route is played" {
   set_time_limit(120s)
   distances = Distances.new()
   var too_long = 0, clear = 0, shared = 0, lost_early = 0, lost_at_end = 0
-  for start in sample_turns(40, distances) + drawable_turns(distances) {
+  for start in sample_turns(40, :careful, distances) + drawable_turns(distances) {
     route = distances.route(start.human.picture, start.tray)
     line = describe_route(start, distances)
     if route.size > start.slides_left {
@@ -157,15 +152,17 @@ fn model_explanation(game: Game, advised: Cell) -> Str {
 test "what advice says of its slide is true" {
   distances = Distances.new()
   var said = Set<Text>()
-  for game in sample_turns(40, distances) {
+  for game in sample_turns(40, :careful, distances) {
     // The search is slow, so this skips most of the turns in which nothing is at stake.
     is_quiet = distances.to(game.human.picture, game.tray) > 1
       and distances.to(game.computer.picture, game.tray) > 1
     if is_quiet and 1 < game.slides_left < 59 { continue }
 
-    line = advice(game, distances)[0]
-    expect line[8..] == model_explanation(game, at(line[4..6]))
-    said.add(line[8..])
+    lines = advice(game, distances)
+    advised = advised_in(lines)
+    explanation = model_explanation(game, advised)
+    expect lines[0] == "Try {grid.name(advised)}. {explanation}"
+    said.add(explanation)
   }
 
   expect said.size >= 6
@@ -201,7 +198,7 @@ test "advice passes up a point that would let the computer win" {
   expect game.computer.score == 2 and distances.to(game.human.picture, game.tray) == 1
   lines = advice(game, distances)
   expect lines[1..] == ["Making your picture now would hand the computer its winning one."]
-  game.play(at(lines[0][4..6]), distances)
+  game.play(advised_in(lines), distances)
   expect game.outcome() is none and distances.to(game.computer.picture, game.tray) > 1
 }
 
@@ -221,13 +218,13 @@ test "a win that the computer's own point brings is never faulted, or passed up 
   set_time_limit(120s)
   distances = Distances.new()
   var advised_wins = 0, quicker_wins = 0
-  for game in careless_turns(300, distances).filter(game => game.human.score == 2) {
+  for game in sample_turns(300, :careless, distances).filter(game => game.human.score == 2) {
     wins = game.tray.slides().filter(slide => wins_by_computers_point(game, slide, distances))
     if wins.is_empty() { continue }
 
     expect wins.all(slide => judge.fault(game, slide, distances) is none)
     lines = advice(game, distances)
-    advised = at(lines[0][4..6])
+    advised = advised_in(lines)
     if game.after(advised, distances).outcome() == :won(:human) {
       quicker_wins += 1
       continue
@@ -295,10 +292,10 @@ test "a hint advises the quickest win, or else the slowest loss that a review wo
   set_time_limit(120s)
   distances = Distances.new()
   var wins = Set<Int>(), losses = Set<Int>()
-  for game in careless_turns(60, distances) {
+  for game in sample_turns(60, :careless, distances) {
     if max(game.human.score, game.computer.score) < 2 { continue }
 
-    advised = at(advice(game, distances)[0][4..6])
+    advised = advised_in(advice(game, distances))
     (win, loss) = expect_best_prospect(game, advised, distances)
     wins.add(win)
     losses.add(loss)
@@ -313,7 +310,7 @@ test "at 2-2, a hint draws just when it can't win, and says which it does" {
   var draws = 0, wins = 0
   for game in drawable_turns(distances) {
     lines = advice(game, distances)
-    advised = at(lines[0][4..6])
+    advised = advised_in(lines)
     opening = "Try {grid.name(advised)}."
     (win, _) = expect_best_prospect(game, advised, distances)
     if win == never_ends {

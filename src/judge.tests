@@ -1,5 +1,5 @@
 import ./game { Player }
-import ./samples { at, careless_turns, drawable_turns, game_after }
+import ./samples { at, drawable_turns, game_after, sample_turns }
 
 fn fault_after(seed: u64, first: Player, slides: Str, slide: Str) -> Fault? {
   fault(game_after(seed, first, slides), at(slide), Distances.new())
@@ -15,20 +15,15 @@ test fault_after {
   395, :computer, "e5 e2 e1 b1 a1 a2 a4 d4 e4 e1 b1", "a1" => none
 }
 
+// The model makes each slide in a real game, and reads the scores.
 const model_distances = Distances.new()
 
-// The model makes each slide in a real game, and reads the scores.
-fn played(take game: Game, slide: Cell) -> Game {
-  game.play(slide, model_distances)
-  game
-}
-
 fn model_scores(game: Game, slide: Cell) -> Bool {
-  played(game, slide).human.score > game.human.score
+  game.after(slide, model_distances).human.score > game.human.score
 }
 
 fn model_gives(game: Game, slide: Cell) -> Bool {
-  played(game, slide).computer.score > game.computer.score
+  game.after(slide, model_distances).computer.score > game.computer.score
 }
 
 fn model_replies(game: Game) -> List<Cell> {
@@ -36,7 +31,7 @@ fn model_replies(game: Game) -> List<Cell> {
 }
 
 fn model_blocks(game: Game, slide: Cell) -> Bool {
-  next = played(game, slide)
+  next = game.after(slide, model_distances)
   not model_gives(game, slide) and not model_replies(next).any(reply => model_gives(next, reply))
 }
 
@@ -45,15 +40,16 @@ fn is_sprung(start: Game, now: Game) -> Bool {
 }
 
 fn model_is_trap(game: Game, slide: Cell) -> Bool {
-  start = played(game, slide)
+  start = game.after(slide, model_distances)
   model_replies(start).any(reply => {
-    first = played(start, reply)
+    first = start.after(reply, model_distances)
     answers = model_replies(first)
     is_sprung(start, first)
       or (not answers.is_empty() and answers.all(answer => {
-        second = played(first, answer)
+        second = first.after(answer, model_distances)
         is_sprung(start, second)
-          or model_replies(second).any(last => is_sprung(start, played(second, last)))
+          or model_replies(second)
+            .any(last => is_sprung(start, second.after(last, model_distances)))
       }))
   })
 }
@@ -62,7 +58,7 @@ fn model_clinches(game: Game, slide: Cell) -> Bool {
   if game.human.score != 2 or game.computer.score >= 2 { return false }
   if model_scores(game, slide) or model_gives(game, slide) { return false }
 
-  next = played(game, slide)
+  next = game.after(slide, model_distances)
   points = model_replies(next).filter(reply => model_gives(next, reply))
   not points.is_empty() and points.all(reply => model_scores(next, reply))
 }
@@ -92,7 +88,7 @@ fn model_best(game: Game) -> (Int, List<Cell>) {
 }
 
 fn model_fault(game: Game, slide: Cell, best: [Cell]) -> Fault? {
-  if best.has(slide) or played(game, slide).outcome() == :won(:human) { return none }
+  if best.has(slide) or game.after(slide, model_distances).outcome() == :won(:human) { return none }
   if model_clinches(game, slide) { return none }
   is_drawn = game.human.score == 2
     and game.computer.score == 2
@@ -113,7 +109,7 @@ test "the best slides and the faults are those of a plain model" {
   set_time_limit(120s)
   distances = Distances.new()
   var groups = Set<Int>(), faults = Set<Fault>(), excused_wins = 0, passed_points = 0
-  for game in careless_turns(150, distances) + drawable_turns(distances) {
+  for game in sample_turns(150, :careless, distances) + drawable_turns(distances) {
     (group, best) = model_best(game)
     expect best_slides(game) == best
     groups.add(group)
@@ -121,7 +117,7 @@ test "the best slides and the faults are those of a plain model" {
       found = fault(game, slide, distances)
       expect found == model_fault(game, slide, best)
       if found is some(kind) { faults.add(kind) }
-      is_won = played(game, slide).outcome() == :won(:human)
+      is_won = game.after(slide, model_distances).outcome() == :won(:human)
       excused_wins += Int(found is none and not best.has(slide) and is_won)
       passed_points += Int(group > 3 and model_scores(game, slide))
     }

@@ -1,4 +1,5 @@
 import ./game { Hand }
+import ./samples { advised_in }
 import ./tray { Tray }
 
 fn start(seed: u64, first: Player = :human) -> Session {
@@ -342,7 +343,7 @@ test "a review faults no slide that a hint advised" {
   while session.game.outcome() is none {
     _ = session.ask("hint")
     advice = session.ask("hint")
-    _ = session.ask(advice[0][4..6])
+    _ = session.ask(grid.name(advised_in(advice)))
   }
 
   lines = session.ask("review")

@@ -2,8 +2,8 @@ import ./game { Hand }
 import ./samples { advised_in }
 import ./tray { Tray }
 
-fn start(seed: u64, first: Player = :human) -> Session {
-  var session = Session.new(seed, :easy, first, :plain)
+fn start(seed: u64, first: Player = :human, level: Level = :easy) -> Session {
+  var session = Session.new(seed, level, first, :plain)
   _ = session.take_output()
   session
 }
@@ -11,6 +11,14 @@ fn start(seed: u64, first: Player = :human) -> Session {
 fn Session.ask(edit self, line: Str) -> List<Text> {
   @respond(line)
   @take_output()
+}
+
+// A game with every kind of mistake, in which the player's sixth slide loses 0-3.
+fn lost_game() -> Session {
+  var session = start(94, level: :normal)
+  for line in ["a1", "e4", "d5", "b4", "d3", "a4"] { _ = session.ask(line) }
+
+  session
 }
 
 const first_prompt = "Your slide (30 turns left): a1 b1 c2 c3 c4 c5 d1 e1"
@@ -257,9 +265,8 @@ test "leaving gives the total of turns taken back" {
 }
 
 test "a review lists the turns that still stand" {
-  var session = Session.new(94, :normal, :human, :plain)
-  for line in ["a1", "e4", "d5", "b4", "d3"] { _ = session.ask(line) }
-
+  var session = lost_game()
+  _ = session.ask("back")
   expect session.ask("review") == [
     "1. a1 e1 (0-0)",
     "2. e4 d4 (0-1) Missed a block. Better: e2 e3",
@@ -273,13 +280,6 @@ test "a review lists the turns that still stand" {
   expect session.ask("review") == ["1. a1 e1 (0-0)", "Your slide (29 turns left): e2 e3 e4 e5"]
   _ = session.ask("back")
   expect session.ask("review")[0] == "No turns yet."
-}
-
-fn lost_game() -> Session {
-  var session = Session.new(94, :normal, :human, :plain)
-  for line in ["a1", "e4", "d5", "b4", "d3", "a4"] { _ = session.ask(line) }
-
-  session
 }
 
 test "after the verdict, anything but review, back and quit only repeats the prompt" {
@@ -299,43 +299,6 @@ test "going back after the verdict resumes play, and the next verdict gives the 
   expect session.ask("back").last() == "Your slide (25 turns left): a1 a2 a4 a5"
   expect session.ask("a4").last_items(2)
     == ["The computer wins. The score is you 0, computer 3. Turns taken back: 1.", last_prompt]
-}
-
-fn without_total(lines: [Text]) -> List<Text> {
-  lines.map(line => "{line.cut_text(" Turns taken back").0}")
-}
-
-test "a game goes as if only the slides that still stand had been typed" {
-  var rng = random.new(9), resumed = 0
-  for seed in 0..12 {
-    level = [Level.easy, :normal][seed / 2 % 2]
-    first = Player.all[seed % 2]
-    var session = Session.new(u64(seed), level, first, :plain), standing = List<Text>()
-    for _ in 0..80 {
-      slides = session.game.tray.slides()
-      slide = grid.name(slides[rng.below(slides.size)])
-      _ = session.ask(if rng.below(4) == 0 { "review" } else { "try {slide}" })
-      is_over = session.game.outcome() is not none
-      if is_over or rng.below(6) == 0 {
-        turns = rng.between(1, 4)
-        _ = session.ask("back {turns}")
-        if turns <= standing.size { standing.truncate(standing.size - turns) }
-        resumed += Int(is_over)
-        continue
-      }
-
-      var direct = Session.new(u64(seed), level, first, :plain)
-      for earlier in standing { direct.respond(earlier) }
-
-      _ = direct.take_output()
-      expect without_total(session.ask(slide)) == direct.ask(slide)
-      expect visible(session.game) == visible(direct.game)
-      standing.push(slide)
-      if rng.below(4) == 0 { expect session.ask("review") == direct.ask("review") }
-    }
-  }
-
-  expect resumed > 20
 }
 
 test "a review faults no slide that a hint advised" {
@@ -432,7 +395,7 @@ test "going back straight after a flip undoes it and the turn before" {
 }
 
 test "a review lists a flip with its turn's slide, which it judges by the flipped picture" {
-  var session = Session.new(5, :hard, :human, :plain)
+  var session = start(5, level: :hard)
   _ = session.ask("flip")
   expect session.ask("review")[0] == "No turns yet."
   expect session.reviewed("b3") == "1. flip b3 b4 (0-0) Missed a point. Better: c5"
@@ -441,16 +404,27 @@ test "a review lists a flip with its turn's slide, which it judges by the flippe
   expect session.reviewed("b3") == "1. b3 b5 (0-0)"
 }
 
+fn without_total(lines: [Text]) -> List<Text> {
+  lines.map(line => "{line.cut_text(" Turns taken back").0}")
+}
+
 test "a game goes as if only the slides and the flip that still stand had been typed" {
-  var rng = random.new(4), flips = 0
+  set_time_limit(120s)
+  may_flip = each(false, true)
+  var rng = random.new(9), resumed = 0, flips = 0
   for seed in 0..12 {
+    level = [Level.easy, :normal][seed / 2 % 2]
     first = Player.all[seed % 2]
-    var session = start(u64(seed), first), standing = List<Text>()
+    var session = start(u64(seed), first, level), standing = List<Text>()
 
     // Where each turn begins in `standing`, up to the present one.
     var turn_starts: List<Int> = [0]
-    for _ in 0..80 {
-      if session.game.outcome() is not none or rng.below(5) == 0 {
+    for _ in 0..100 {
+      slides = session.game.tray.slides()
+      slide = grid.name(slides[rng.below(slides.size)])
+      _ = session.ask(if rng.below(4) == 0 { "review" } else { "try {slide}" })
+      is_over = session.game.outcome() is not none
+      if is_over or rng.below(6) == 0 {
         turns = rng.between(1, 4)
         _ = session.ask("back {turns}")
         if turns < turn_starts.size {
@@ -460,16 +434,17 @@ test "a game goes as if only the slides and the flip that still stand had been t
           standing.clear()  // There's no turn, so this is at most a flip.
         }
 
+        resumed += Int(is_over)
         continue
       }
 
-      var direct = start(u64(seed), first)
+      var direct = start(u64(seed), first, level)
       for earlier in standing { _ = direct.ask(earlier) }
 
-      slides = session.game.tray.slides()
-      line = if rng.below(3) == 0 { "flip" } else { grid.name(slides[rng.below(slides.size)]) }
+      line = if may_flip and rng.below(3) == 0 { "flip" } else { slide }
       reply = session.ask(line)
       expect without_total(reply) == direct.ask(line)
+      expect visible(session.game) == visible(direct.game)
       if rng.below(4) == 0 { expect session.ask("review") == direct.ask("review") }
       if line != "flip" {
         standing.push(line)
@@ -485,7 +460,8 @@ test "a game goes as if only the slides and the flip that still stand had been t
     }
   }
 
-  expect flips > 30
+  expect resumed > 20
+  if may_flip { expect flips > 30 }
 }
 
 test "going back until it's refused undoes all that was typed" {

@@ -35,14 +35,12 @@ fn Session.flip(edit self) {
     @has_same_play(old self)
   }
 
-  if @game.flip_refusal() is some(refusal) {
-    return @say("You can't flip your picture: {reason(refusal)}.")
-  }
+  if @game.flip_refusal() is some(refusal) { return @say(wording.flip_refused(refusal)) }
 
   @before_flip = @game
   @game.flip()
   @was_nudged = false
-  @say("You flip your picture.")
+  @say(wording.flipped)
   @say_position()
 }
 
@@ -62,11 +60,11 @@ fn Session.go_back(edit self, turns: TurnCount) {
   if turns == 1 and @history.is_empty() and @before_flip.take() is some(unflipped) {
     @game = unflipped
     @was_nudged = false
-    @say("Took back your flip.")
+    @say(wording.took_back_flip)
     return @say_position()
   }
 
-  if turns > @history.size { return @say("You can't go back that far.") }
+  if turns > @history.size { return @say(wording.too_far_back) }
 
   kept = @history.size - turns
   @game = @history[kept].before_flip else @history[kept].turn.before
@@ -75,6 +73,6 @@ fn Session.go_back(edit self, turns: TurnCount) {
   @history.truncate(kept)
   @turns_taken_back += turns
   @was_nudged = false
-  @say("Took back {turns.with_noun("turn", "turns")}.")
+  @say(wording.took_back(turns))
   @say_position()
 }

@@ -5,13 +5,14 @@ import random
 import ./command { Command, TurnCount, read_slide, unknown_message }
 import ./computer { Level, is_sound }
 import ./distances { Distances }
-import ./game { FlipRefusal, Game, Outcome, Player, pictures_to_win, slides_per_game }
+import ./game { Game, Player }
 import ./grid { Cell }
 import ./hints
 import ./review { PlayedTurn }
 import ./search { Turn }
 import ./trial
 import ./view { Style }
+import ./wording
 
 pub type Session {
   game: Game,
@@ -33,8 +34,8 @@ pub fn Session.new(seed: u64, level: Level, first: Player, style: Style) -> Sess
   distances = Distances.new()
   game = Game.new(random.stream(seed, 0), first, distances)
   var session = Session { game, level, style, distances, computer_rng: random.stream(seed, 1) }
-  session.say("Two Pictures, One Gap (level {level.name}, seed {seed})")
-  session.say_help()
+  session.say(wording.title(level, seed))
+  session.say_apart(wording.help())
   _ = session.advance()
   session
 }
@@ -66,7 +67,7 @@ fn Session.respond_in_play(edit self, typed: Command) {
 
   match typed {
     :quit => @has_quit = true
-    :help => @say_help()
+    :help => @say_apart(wording.help())
     :hint => @say_hint()
     :show => @say_position()
     :review => @say_review()
@@ -77,7 +78,7 @@ fn Session.respond_in_play(edit self, typed: Command) {
     :unknown => @say(unknown_message)
   }
 
-  if @has_quit { @say("You left the game. {@summary()}") } else { @prompt() }
+  if @has_quit { @say(wording.farewell(@game, @turns_taken_back)) } else { @prompt() }
 }
 
 fn Session.respond_after_verdict(edit self, typed: Command) {
@@ -110,8 +111,7 @@ fn Session.advance(edit self) -> Cell? {
   }
 
   if @game.outcome() is some(outcome) {
-    if @game.slides_left == 0 { @say("That was the last slide.") }
-    @say("{verdict(outcome)} {@summary()}")
+    @output.append(wording.ending(@game, outcome, @turns_taken_back))
   } else {
     @say_position()
   }
@@ -129,14 +129,13 @@ fn Session.slide(edit self, pushed: Cell) {
   @game.play(pushed, @distances)
   @was_nudged = false
   way = @game.tray.last_slide else panic("a slide was just made")
-  who = if before.to_move == :human { "You push" } else { "The computer pushes" }
-  @say("{who} {grid.name(pushed)} {way.name}.")
+  @say(wording.slide_made(before.to_move, pushed, way))
 
   for player in Player.all {
     if @game.hand(player).score == before.hand(player).score { continue }
     cells = before.hand(player).picture.cells_in(@game.tray)
     @say_apart(view.draw_tray(@game.tray, cells, @style))
-    @say("{view.possessive(player)} picture is made!")
+    @say(wording.picture_made(player))
   }
 }
 
@@ -157,38 +156,9 @@ fn Session.say_review(edit self) {
   @output.append(review.describe(@history.map(checkpoint => checkpoint.turn), @distances))
 }
 
-fn Session.say_help(edit self) {
-  @say_apart([
-    "Make your picture appear anywhere in the tray, turned any way but not mirrored.",
-    "It counts no matter who slid, and you get a new one. The first to make {pictures_to_win} wins,",
-    "or whoever is ahead after {slides_per_game / 2} turns each.",
-    "",
-    "  c2     push that tile, and those in front of it, into the gap",
-    "         (but never back against the previous slide)",
-    "  flip   turn your picture into its mirror image, once a game",
-    "  hint   say how far the pictures are, and the second time, suggest a slide",
-    "  try    show where slides would lead, as in try c2 c5",
-    "  back   take back your last turn, or several, as in back 3",
-    "  review list your turns, and say what you missed",
-    "  show   draw the tray again",
-    "  help   print these rules",
-    "  quit   leave the game",
-  ])
-}
-
 fn Session.say_position(edit self) { @say_apart(view.draw_game(@game, @style)) }
 
-fn Session.prompt(edit self) {
-  if @game.outcome() is not none { return @say("The game is over. Type review, back or quit.") }
-
-  turns = @game.slides_left.ceil_div(2).with_noun("turn", "turns")
-  @say("Your slide ({turns} left): {view.list_slides(@game.tray.slides())}")
-}
-
-fn Session.summary(self) -> Text {
-  score = "The score is you {@game.human.score}, computer {@game.computer.score}."
-  if @turns_taken_back == 0 { score } else { "{score} Turns taken back: {@turns_taken_back}." }
-}
+fn Session.prompt(edit self) { @say(wording.prompt(@game)) }
 
 fn Session.say(edit self, take line: Text) { @output.push(line) }
 
@@ -196,17 +166,4 @@ fn Session.say_apart(edit self, take lines: List<Text>) {
   if @output.last() != "" { @say("") }
   @output.append(lines)
   @say("")
-}
-
-table verdict(outcome: Outcome) -> Str {
-  :won(:human)    => "You win!"
-  :won(:computer) => "The computer wins."
-  :drawn          => "It's a draw."
-}
-
-table reason(refusal: FlipRefusal) -> Str {
-  :used          => "you've used your flip"
-  :ends_match    => "it would be the same"
-  :same_as_rival => "it would be the same as the computer's"
-  :already_shown => "the tray already shows its mirror image"
 }

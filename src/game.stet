@@ -149,6 +149,10 @@ pub fn Game.flip(edit self) {
   @has_flipped = true
 }
 
+pub fn Game.has_flipped_since(self, earlier: Game) -> Bool {
+  @has_flipped and not earlier.has_flipped
+}
+
 spec fn is_mirror_image(one: Picture, other: Picture) -> Bool {
   one.corner == other.corner and one.first == other.last and one.last == other.first
 }

@@ -1,9 +1,9 @@
 // The commands that change a session's game, and the record that lets them be taken back.
 part of session
 
-// A turn, and the computer's random numbers from before it. With the game from before it, which
+// A turn, and the computer's random numbers from before it. With the game as it began, which
 // holds those for later deals, they're all that decides how play goes on.
-data Checkpoint { turn: PlayedTurn, before_flip: Game?, computer_rng: random.Rng }
+data Checkpoint { turn: PlayedTurn, computer_rng: random.Rng }
 
 fn Session.play_turn(edit self, word: Str) {
   proved require @game.outcome() is none and @game.to_move == :human
@@ -15,13 +15,13 @@ fn Session.play_turn(edit self, word: Str) {
     return @prompt()
   }
 
+  start = @turn_start
   before = @game
   computer_rng = @computer_rng
   @slide(pushed)
   reply = @advance()
-  has_flip = @before_flip is not none
-  turn = PlayedTurn { has_flip, before, slide: pushed, reply, after: @game }
-  @history.push(Checkpoint { turn, before_flip: @before_flip.take(), computer_rng })
+  turn = PlayedTurn { start, before, slide: pushed, reply, after: @game }
+  @history.push(Checkpoint { turn, computer_rng })
 }
 
 fn Session.flip(edit self) {
@@ -37,42 +37,41 @@ fn Session.flip(edit self) {
 
   if @game.flip_refusal() is some(refusal) { return @say(wording.flip_refused(refusal)) }
 
-  @before_flip = @game
   @game.flip()
   @was_nudged = false
   @say(wording.flipped)
   @say_position()
 }
 
+// A flip alone isn't a turn, so it's undone along with the turns before it. Only when there are
+// none is it taken back by itself.
 fn Session.go_back(edit self, turns: TurnCount) {
   proved require @follows_history()
   claim @follows_history() and identical(@state_after(0), (old self).state_after(0))
   claim @history.size == old @history.size - (if turns <= old @history.size { turns } else { 0 })
   claim identical(@history[..], (old @history)[..@history.size])
   claim if turns <= old @history.size {
-    identical(@game, (old self).state_after(@history.size).game) and @before_flip is none
+    identical(@game, (old self).state_after(@history.size).game) and identical(@game, @turn_start)
   } else if turns == 1 {
-    identical(@game, (old self).state_after(0).game) and @before_flip is none
+    identical(@game, (old self).state_after(0).game) and identical(@game, @turn_start)
   } else {
     @has_same_play(old self)
   }
 
-  if turns == 1 and @history.is_empty() and @before_flip.take() is some(unflipped) {
-    @game = unflipped
-    @was_nudged = false
+  if turns <= @history.size {
+    kept = @history.size - turns
+    @turn_start = @history[kept].turn.start
+    @computer_rng = @history[kept].computer_rng
+    @history.truncate(kept)
+    @turns_taken_back += turns
+    @say(wording.took_back(turns))
+  } else if turns == 1 and @game.has_flipped_since(@turn_start) {
     @say(wording.took_back_flip)
-    return @say_position()
+  } else {
+    return @say(wording.too_far_back)
   }
 
-  if turns > @history.size { return @say(wording.too_far_back) }
-
-  kept = @history.size - turns
-  @game = @history[kept].before_flip else @history[kept].turn.before
-  @before_flip = none
-  @computer_rng = @history[kept].computer_rng
-  @history.truncate(kept)
-  @turns_taken_back += turns
+  @game = @turn_start
   @was_nudged = false
-  @say(wording.took_back(turns))
   @say_position()
 }

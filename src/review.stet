@@ -5,10 +5,12 @@ import ./grid { Cell }
 import ./judge { Fault }
 import ./view
 
-// `before` is the game that the slide was made in, so it comes after any flip. There's no reply if
-// the player's slide ended the game.
-pub data PlayedTurn { has_flip: Bool, before: Game, slide: Cell, reply: Cell?, after: Game }
+// `start` is the game as the turn began. `before` is the one that the slide was made in, so it
+// comes after any flip. There's no reply if the player's slide ended the game.
+pub data PlayedTurn { start: Game, before: Game, slide: Cell, reply: Cell?, after: Game }
   where before.outcome() is none and before.to_move == :human and before.tray.allows(slide)
+
+pub fn PlayedTurn.has_flip(self) -> Bool { @before.has_flipped_since(@start) }
 
 pub fn describe(turns: [PlayedTurn], distances: Distances) -> List<Text> {
   if turns.is_empty() { return ["No turns yet."] }
@@ -20,7 +22,7 @@ pub fn describe(turns: [PlayedTurn], distances: Distances) -> List<Text> {
 }
 
 fn describe_turn(turn: PlayedTurn, distances: Distances) -> Text {
-  var line = if turn.has_flip { "flip " } else { "" }
+  var line = if turn.has_flip() { "flip " } else { "" }
   line.add(grid.name(turn.slide))
   if turn.reply is some(reply) { line.add(" {grid.name(reply)}") }
   line.add(" ({turn.after.human.score}-{turn.after.computer.score})")

@@ -16,12 +16,12 @@ import ./wording
 
 pub type Session {
   game: Game,
+  turn_start: Game,  // The game as the player's present turn began, before any flip in it.
   level: Level,
   style: Style,
   distances: Distances,
   computer_rng: random.Rng,
   history: List<Checkpoint> = [],  // There's one for each of the player's turns that still stands.
-  before_flip: Game? = none,       // The game as this turn began, if the player has flipped since.
   turns_taken_back: Int = 0,
   was_nudged: Bool = false,  // The player has had a hint in this position.
   pub readonly has_quit: Bool = false,
@@ -33,7 +33,15 @@ pub fn Session.new(seed: u64, level: Level, first: Player, style: Style) -> Sess
 
   distances = Distances.new()
   game = Game.new(random.stream(seed, 0), first, distances)
-  var session = Session { game, level, style, distances, computer_rng: random.stream(seed, 1) }
+  var session = Session {
+    game,
+    turn_start: game,
+    level,
+    style,
+    distances,
+    computer_rng: random.stream(seed, 1),
+  }
+
   session.say(wording.title(level, seed))
   session.say_apart(wording.help())
   _ = session.advance()
@@ -97,7 +105,7 @@ fn Session.respond_after_verdict(edit self, typed: Command) {
   if not @has_quit { @prompt() }
 }
 
-// Lets the computer move if it's its turn, and then asks for a slide or ends the game.
+// Lets the computer move if it's its turn, and then begins the player's turn or ends the game.
 // Returns any slide that the computer made.
 fn Session.advance(edit self) -> Cell? {
   claim before computer.choose(_, level, _, _) { level == old @level }
@@ -110,6 +118,7 @@ fn Session.advance(edit self) -> Cell? {
     reply = pushed
   }
 
+  @turn_start = @game
   if @game.outcome() is some(outcome) {
     @output.append(wording.ending(@game, outcome, @turns_taken_back))
   } else {

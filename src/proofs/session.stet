@@ -31,11 +31,8 @@ fn after_turn(take state: State, slide: Cell, level: Level, distances: Distances
 // The state after this many of the turns that still stand, and before any flip in the next.
 pub spec fn Session.state_after(self, turns: Int) -> State {
   match @history.get(turns) {
-    some(next) => State {
-      game: next.before_flip else next.turn.before,
-      computer_rng: next.computer_rng,
-    }
-    none => State { game: @before_flip else @game, computer_rng: @computer_rng }
+    some(next) => State { game: next.turn.start, computer_rng: next.computer_rng }
+    none => State { game: @turn_start, computer_rng: @computer_rng }
   }
 }
 
@@ -44,13 +41,13 @@ pub spec fn Session.state_after(self, turns: Int) -> State {
 pub spec fn Session.follows_history(self) -> Bool {
   not @state_after(0).game.has_flipped
     and (every at in 0..@history.size { @follows_turn(at) })
-    and identical(after_any_flip(@before_flip else @game, @before_flip is not none), some(@game))
+    and identical(after_any_flip(@turn_start, @game.has_flipped_since(@turn_start)), some(@game))
 }
 
 spec fn Session.follows_turn(self, at: Int) -> Bool {
   turn = @history.get(at)?.turn else return false
   start = @state_after(at)
-  identical(after_any_flip(start.game, turn.has_flip), some(turn.before))
+  identical(after_any_flip(start.game, turn.has_flip()), some(turn.before))
     and identical(
       after_turn(State { ..start, game: turn.before }, turn.slide, @level, @distances),
       some(@state_after(at + 1)),
@@ -60,7 +57,7 @@ spec fn Session.follows_turn(self, at: Int) -> Bool {
 // The flip counts as used just while one stands, so going back past it frees it again.
 pub proof fn at_most_one_flip_stands(session: Session) {
   require session.follows_history()
-  claim count_flips(session.history) + Int(session.before_flip is not none)
+  claim count_flips(session.history) + Int(session.game.has_flipped_since(session.turn_start))
     == Int(session.game.has_flipped)
 
   flips_are_remembered(session, session.history.size)
@@ -74,12 +71,12 @@ proof fn flips_are_remembered(session: Session, turns: Int) {
 }
 
 spec fn count_flips(history: [Checkpoint]) -> Int {
-  history.count(checkpoint => checkpoint.turn.has_flip)
+  history.count(checkpoint => checkpoint.turn.has_flip())
 }
 
 spec fn Session.has_same_play(self, other: Session) -> Bool {
   identical(@game, other.game)
     and identical(@computer_rng, other.computer_rng)
     and identical(@history, other.history)
-    and identical(@before_flip, other.before_flip)
+    and identical(@turn_start, other.turn_start)
 }

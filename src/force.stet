@@ -3,7 +3,7 @@
 part proofs/force
 
 import ./distances { Distances }
-import ./game { Game, Player, pictures_to_win }
+import ./game { Game, Player }
 import ./grid { Cell }
 import ./tray { Tray }
 
@@ -30,7 +30,7 @@ pub fn Goal.is_met(self, game: Game, tray: Tray) -> Bool {
 
 fn reaches_three(game: Game, player: Player, tray: Tray) -> Bool {
   hand = game.hand(player)
-  hand.score == pictures_to_win - 1 and hand.picture.is_in(tray)
+  hand.is_one_point_from_winning() and hand.picture.is_in(tray)
 }
 
 pub fn shows_picture(game: Game, tray: Tray) -> Bool {
@@ -74,7 +74,7 @@ pub fn slides_to_win(game: Game, slide: Cell, winner: Player) -> Int? {
     winner_has_two_points(winner, game, game.tray.after(slide), :computer, slides - 1)
   }
 
-  if game.hand(winner).score != pictures_to_win - 1 { return none }
+  if not game.hand(winner).is_one_point_from_winning() { return none }
 
   tray = game.tray.after(slide)
   for later in 0..min(horizon, game.slides_left) {

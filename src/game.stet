@@ -22,6 +22,8 @@ pub fn Player.rival(self) -> Player {
   if self == :human { :computer } else { :human }
 }
 
+pub fn Hand.is_one_point_from_winning(self) -> Bool { @score == pictures_to_win - 1 }
+
 pub type Game {
   pub readonly tray: Tray,
   pub readonly human: Hand,
@@ -77,7 +79,9 @@ pub fn Game.hand(self, player: Player) -> Hand {
 }
 
 // Either player's next point ends the game, and a point each draws it.
-pub fn Game.is_two_all(self) -> Bool { @human.score == @computer.score == pictures_to_win - 1 }
+pub fn Game.is_two_all(self) -> Bool {
+  @human.is_one_point_from_winning() and @computer.is_one_point_from_winning()
+}
 
 // Returns none while the game is still going.
 pub fn Game.outcome(self) -> Outcome? {

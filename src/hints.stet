@@ -5,7 +5,7 @@ import random
 import ./computer { Effect, holds_off_rival, is_sound, scores }
 import ./distances { Distances }
 import ./force { Goal, forces_win }
-import ./game { Game, pictures_to_win }
+import ./game { Game }
 import ./grid { Cell }
 import ./judge { is_faultless }
 import ./search { Turn }
@@ -56,7 +56,7 @@ fn advised_slide(game: Game, distances: Distances) -> Cell {
   claim if game.human.score < 2 and game.computer.score < 2 { judge.is_best(game, result) }
   claim every block: Cell {
     if holds_off_rival(Turn.new(game), block)
-        and game.computer.score == pictures_to_win - 1
+        and game.computer.score == 2
         and game.slides_left > 1 {
       survives(game.after(result, distances), distances)
     }

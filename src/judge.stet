@@ -4,7 +4,7 @@ part proofs/judge
 import ./computer { is_one_slide_away }
 import ./distances { Distances }
 import ./force { Goal, can_force, forces_win, is_forced }
-import ./game { Game, pictures_to_win }
+import ./game { Game }
 import ./grid { Cell }
 import ./tray { Tray }
 
@@ -24,12 +24,12 @@ fn merits(game: Game, slide: Cell) -> Merits {
   tray = game.tray.after(slide)
   takes_point = game.human.picture.is_in(tray)
   gives_point = game.computer.picture.is_in(tray)
-  has_reply = game.slides_left > 1 and game.human.score + Int(takes_point) < pictures_to_win
+  ends_game = game.slides_left == 1 or (takes_point and game.human.is_one_point_from_winning())
   later_slides = min(trap_slides, game.slides_left - 1)
   Merits {
     scores: takes_point,
     gives_point,
-    blocks: not gives_point and not (has_reply and is_one_slide_away(game.computer.picture, tray)),
+    blocks: not gives_point and (ends_game or not is_one_slide_away(game.computer.picture, tray)),
     is_trap: can_force(:computer_point, game, tray, :computer, later_slides),
   }
 }
@@ -53,7 +53,8 @@ pub fn clinches(game: Game, slide: Cell) -> Bool {
   if not game.tray.allows(slide) or game.slides_left <= 1 { return false }
 
   tray = game.tray.after(slide)
-  game.computer.score < game.human.score == pictures_to_win - 1
+  game.human.is_one_point_from_winning()
+    and game.computer.score < game.human.score
     and not game.human.picture.is_in(tray)
     and not game.computer.picture.is_in(tray)
     and is_one_slide_away(game.computer.picture, tray)
@@ -75,7 +76,8 @@ fn must_block(game: Game) -> Bool {
   proved require game.outcome() is none
   claim result == skips_points(game)
 
-  game.human.score < game.computer.score == pictures_to_win - 1
+  game.computer.is_one_point_from_winning()
+    and game.human.score < game.computer.score
     and game.slides_left > 1
     and game.tray.slides().any(slide => merits(game, slide).blocks)
 }

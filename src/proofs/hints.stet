@@ -26,7 +26,7 @@ spec fn has_better_reason(game: Game, slide: Cell) -> Bool {
 }
 
 spec fn is_needed_block(game: Game, slide: Cell) -> Bool {
-  game.human.score < game.computer.score == pictures_to_win - 1
+  game.human.score < game.computer.score == 2
     and game.slides_left > 1
     and holds_off_rival(Turn.new(game), slide)
     and every other: Cell {
@@ -143,9 +143,7 @@ pub proof fn clinch_wins(game: Game, slide: Cell, reply: Cell, distances: Distan
 spec fn survives(game: Game, distances: Distances) -> Bool {
   if game.outcome() is some(outcome) { return outcome != :won(:computer) }
   every reply: Cell {
-    if game.tray.allows(reply) {
-      game.after(reply, distances).computer.score < pictures_to_win
-    }
+    if game.tray.allows(reply) { game.after(reply, distances).computer.score < 3 }
   }
 }
 
@@ -155,8 +153,7 @@ proof fn blocking_or_winning_survives(game: Game, slide: Cell, distances: Distan
     survives(game.after(slide, distances), distances)
   }
 
-  claim if game.human.score == pictures_to_win - 1
-      and game.human.picture.is_in(game.tray.after(slide)) {
+  claim if game.human.score == 2 and game.human.picture.is_in(game.tray.after(slide)) {
     survives(game.after(slide, distances), distances)
   }
 }

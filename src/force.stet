@@ -3,7 +3,7 @@
 part proofs/force
 
 import ./distances { Distances }
-import ./game { Game, Player }
+import ./game { Game, Player, Scorers }
 import ./grid { Cell }
 import ./tray { Tray }
 
@@ -20,28 +20,24 @@ fn Goal.player(self) -> Player {
   }
 }
 
-pub fn Goal.is_met(self, game: Game, tray: Tray) -> Bool {
+pub fn Goal.is_met(self, game: Game, scorers: Scorers) -> Bool {
   match self {
-    :computer_point => game.computer.picture.is_in(tray) and not game.human.picture.is_in(tray)
+    :computer_point => scorers == :only(:computer)
     :win(player) =>
-      reaches_three(game, player, tray) and not reaches_three(game, player.rival(), tray)
+      reaches_three(game, player, scorers) and not reaches_three(game, player.rival(), scorers)
   }
 }
 
-fn reaches_three(game: Game, player: Player, tray: Tray) -> Bool {
-  hand = game.hand(player)
-  hand.is_one_point_from_winning() and hand.picture.is_in(tray)
-}
-
-pub fn shows_picture(game: Game, tray: Tray) -> Bool {
-  game.human.picture.is_in(tray) or game.computer.picture.is_in(tray)
+fn reaches_three(game: Game, player: Player, scorers: Scorers) -> Bool {
+  game.hand(player).is_one_point_from_winning() and scorers.has(player)
 }
 
 // However the other player answers, the goal can be met within `slides`.
 pub fn can_force(goal: Goal, game: Game, tray: Tray, mover: Player, slides: Int) -> Bool {
   claim result == is_forced(goal, game, tray, mover, slides)
 
-  if shows_picture(game, tray) { return goal.is_met(game, tray) }
+  scorers = game.scorers(tray)
+  if scorers != :nobody { return goal.is_met(game, scorers) }
   if slides <= 0 { return false }
 
   is_defending = mover != goal.player()

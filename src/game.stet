@@ -18,6 +18,11 @@ pub type Outcome = won(Player) | drawn
 pub data Hand { picture: Picture, score: Size = 0 }
 pub type FlipRefusal = used | ends_match | same_as_rival | already_shown
 
+// The players whose pictures a tray shows.
+pub type Scorers = nobody | only(Player) | both
+
+pub fn Scorers.has(self, player: Player) -> Bool { self == :only(player) or self == :both }
+
 pub fn Player.rival(self) -> Player {
   if self == :human { :computer } else { :human }
 }
@@ -76,6 +81,19 @@ proof fn another_is_as_far(taken: Picture, tray: Tray, distances: Distances) {
 
 pub fn Game.hand(self, player: Player) -> Hand {
   if player == :human { @human } else { @computer }
+}
+
+// Who would score if slides led to this tray, with no picture made on the way.
+pub fn Game.scorers(self, tray: Tray) -> Scorers {
+  claim result.has(:human) == @human.picture.is_in(tray)
+  claim result.has(:computer) == @computer.picture.is_in(tray)
+
+  match (@human.picture.is_in(tray), @computer.picture.is_in(tray)) {
+    (false, false) => :nobody
+    (true, false) => :only(:human)
+    (false, true) => :only(:computer)
+    (true, true) => :both
+  }
 }
 
 // Either player's next point ends the game, and a point each draws it.

@@ -193,11 +193,12 @@ fn describe_route(game: Game, distances: Distances) -> Text {
   for at, slide in route {
     if not tray.allows(slide) { panic("a route's slides are legal") }
     tray = tray.after(slide)
-    if Goal.win(:computer).is_met(game, tray) {
+    scorers = game.scorers(tray)
+    if Goal.win(:computer).is_met(game, scorers) {
       return "{suppose(route[..at + 1])} would give the computer the game."
     }
 
-    if game.computer.picture.is_in(tray) { made = "the computer's picture on the way to yours" }
+    if scorers.has(:computer) { made = "the computer's picture on the way to yours" }
   }
 
   "{suppose(route)} would make {made}."

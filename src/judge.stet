@@ -3,7 +3,7 @@ part proofs/judge
 
 import ./computer { is_one_slide_away }
 import ./distances { Distances }
-import ./force { Goal, can_force, forces_win, is_forced }
+import ./force { can_force, forces_win, is_forced }
 import ./game { Game }
 import ./grid { Cell }
 import ./tray { Tray }
@@ -22,8 +22,9 @@ fn merits(game: Game, slide: Cell) -> Merits {
   claim result.blocks == blocks(game, slide) and result.is_trap == is_trap(game, slide)
 
   tray = game.tray.after(slide)
-  takes_point = game.human.picture.is_in(tray)
-  gives_point = game.computer.picture.is_in(tray)
+  scorers = game.scorers(tray)
+  takes_point = scorers.has(:human)
+  gives_point = scorers.has(:computer)
   ends_game = game.slides_left == 1 or (takes_point and game.human.is_one_point_from_winning())
   later_slides = min(trap_slides, game.slides_left - 1)
   Merits {
@@ -55,8 +56,7 @@ pub fn clinches(game: Game, slide: Cell) -> Bool {
   tray = game.tray.after(slide)
   game.human.is_one_point_from_winning()
     and game.computer.score < game.human.score
-    and not game.human.picture.is_in(tray)
-    and not game.computer.picture.is_in(tray)
+    and game.scorers(tray) == :nobody
     and is_one_slide_away(game.computer.picture, tray)
     and not can_score_alone(game, tray)
 }
@@ -64,10 +64,12 @@ pub fn clinches(game: Game, slide: Cell) -> Bool {
 // Some reply makes the computer's picture, and not the player's.
 fn can_score_alone(game: Game, tray: Tray) -> Bool {
   claim result == any reply: Cell {
-    tray.allows(reply) and Goal.computer_point.is_met(game, tray.after(reply))
+    tray.allows(reply)
+      and game.computer.picture.is_in(tray.after(reply))
+      and not game.human.picture.is_in(tray.after(reply))
   }
 
-  tray.slides().any(reply => Goal.computer_point.is_met(game, tray.after(reply)))
+  tray.slides().any(reply => game.scorers(tray.after(reply)) == :only(:computer))
 }
 
 // The computer's next point would win, even if the player scored first, and some slide stops it. On

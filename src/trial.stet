@@ -17,7 +17,7 @@ pub fn describe(game: Game, words: Str, style: Style) -> List<Text> {
     lines.push("{who} would push {grid.name(pushed)} {way.name}.")
     mover = mover.rival()
     slides_left -= 1
-    if slides_left == 0 or not scorers(game, tray).is_empty() { break }
+    if slides_left == 0 or game.scorers(tray) != :nobody { break }
   }
 
   lines.push("")
@@ -25,7 +25,8 @@ pub fn describe(game: Game, words: Str, style: Style) -> List<Text> {
 }
 
 fn describe_end(game: Game, tray: Tray, is_last_slide: Bool, style: Style) -> List<Text> {
-  players = scorers(game, tray)
+  scorers = game.scorers(tray)
+  players = Player.all.filter(player => scorers.has(player))
   marked = players.flat_map(player => game.hand(player).picture.cells_in(tray))
   var lines = view.draw_tray(tray, marked, style)
   lines.push("")
@@ -40,9 +41,4 @@ fn describe_end(game: Game, tray: Tray, is_last_slide: Bool, style: Style) -> Li
   }
 
   lines
-}
-
-// The players whose pictures the tray shows.
-fn scorers(game: Game, tray: Tray) -> List<Player> {
-  Player.all.filter(player => game.hand(player).picture.is_in(tray))
 }

@@ -1,10 +1,14 @@
 // What it means to force a point or a win, as README.md gives it.
 part of force
 
+pub spec fn shows_picture(game: Game, tray: Tray) -> Bool {
+  game.human.picture.is_in(tray) or game.computer.picture.is_in(tray)
+}
+
 pub spec fn is_forced(goal: Goal, game: Game, tray: Tray, mover: Player, slides: Int) -> Bool {
   decreases max(slides, 0)
 
-  if shows_picture(game, tray) or slides <= 0 { return goal.is_met(game, tray) }
+  if shows_picture(game, tray) or slides <= 0 { return goal.is_met(game, game.scorers(tray)) }
   if mover == goal.player() {
     any slide: Cell {
       tray.allows(slide) and is_forced(goal, game, tray.after(slide), mover.rival(), slides - 1)
@@ -32,9 +36,9 @@ pub proof fn goals_follow_scores(game: Game, slide: Cell, winner: Player, distan
   spec next = game.after(slide, distances)
   claim shows_picture(game, next.tray)
     == (next.human.score > game.human.score or next.computer.score > game.computer.score)
-  claim Goal.computer_point.is_met(game, next.tray)
+  claim Goal.computer_point.is_met(game, game.scorers(next.tray))
     == (next.computer.score > game.computer.score and next.human.score == game.human.score)
-  claim Goal.win(winner).is_met(game, next.tray)
+  claim Goal.win(winner).is_met(game, game.scorers(next.tray))
     == (next.hand(winner).score == 3 and next.hand(winner.rival()).score < 3)
 }
 

@@ -44,8 +44,8 @@ spec fn ends_search(game: Game, slide: Cell) -> Bool {
 spec fn victory(game: Game, slide: Cell) -> Int {
   if not game.tray.allows(slide) { return 0 }
 
-  tray = game.tray.after(slide)
-  Int(Goal.win(:human).is_met(game, tray)) - Int(Goal.win(:computer).is_met(game, tray))
+  scorers = game.scorers(game.tray.after(slide))
+  Int(Goal.win(:human).is_met(game, scorers)) - Int(Goal.win(:computer).is_met(game, scorers))
 }
 
 proof fn best_slide_can_stand_in(game: Game, sound: Cell, best: Cell) {

@@ -14,12 +14,26 @@ const trap_slides = 3
 pub type Fault = missed_point | gave_point | missed_block | trapped
 
 // What one of the player's slides does.
-data Merits { scores: Bool, gives_point: Bool, blocks: Bool, is_trap: Bool }
+data Merits { scores: Bool, gives_point: Bool, blocks: Bool, is_trap: Bool, clinches: Bool }
+
+// A slide is in the first of these groups that it fits, and the best slides are those in the first
+// group that has any.
+table Group           | place: Int {
+  scores_and_blocks   | 1
+  scores_alone        | 2
+  scores              | 3
+  clinches            | 4
+  blocks_without_trap | 5
+  blocks              | 6
+  gives_nothing       | 7
+  is_legal            | 8
+}
 
 fn merits(game: Game, slide: Cell) -> Merits {
   proved require game.tray.allows(slide) and game.outcome() is none
   claim result.scores == scores(game, slide) and result.gives_point != gives_nothing(game, slide)
   claim result.blocks == blocks(game, slide) and result.is_trap == is_trap(game, slide)
+  claim result.clinches == clinches(game, slide)
 
   tray = game.tray.after(slide)
   scorers = game.scorers(tray)
@@ -32,6 +46,7 @@ fn merits(game: Game, slide: Cell) -> Merits {
     gives_point,
     blocks: not gives_point and (ends_game or not is_one_slide_away(game.computer.picture, tray)),
     is_trap: can_force(:computer_point, game, tray, :computer, later_slides),
+    clinches: clinches(game, slide),
   }
 }
 
@@ -84,24 +99,23 @@ fn must_block(game: Game) -> Bool {
     and game.tray.slides().any(slide => merits(game, slide).blocks)
 }
 
-// The first of the eight groups that a slide is in. Lower is better.
-fn group(game: Game, slide: Cell, is_block_needed: Bool) -> Int {
+// While a block is needed, a point without one counts for nothing.
+fn group(game: Game, slide: Cell, is_block_needed: Bool) -> Group {
   proved require game.tray.allows(slide) and game.outcome() is none
-  claim result <= 8
   claim if is_block_needed == skips_points(game) { result == first_group(game, slide) }
 
   found = merits(game, slide)
-  if found.scores and found.blocks { return 1 }
+  if found.scores and found.blocks { return :scores_and_blocks }
   if found.scores and not is_block_needed {
-    return if found.gives_point { 3 } else { 2 }
+    return if found.gives_point { :scores } else { :scores_alone }
   }
 
-  if clinches(game, slide) { return 4 }
+  if found.clinches { return :clinches }
   if found.blocks {
-    return if found.is_trap { 6 } else { 5 }
+    return if found.is_trap { :blocks } else { :blocks_without_trap }
   }
 
-  if found.gives_point { 8 } else { 7 }
+  if found.gives_point { :is_legal } else { :gives_nothing }
 }
 
 pub fn best_slides(game: Game) -> List<Cell> {
@@ -111,16 +125,16 @@ pub fn best_slides(game: Game) -> List<Cell> {
 
   is_block_needed = must_block(game)
   slides = game.tray.slides()
-  var best = List<Cell>(), best_group = 8
+  var best = List<Cell>(), best_group = Group.is_legal
   for at, slide in slides {
     invariant every seen: Cell {
       best.has(seen) == (slides[..at].has(seen) and first_group(game, seen) == best_group)
     }
 
-    invariant every seen in slides[..at] { best_group <= first_group(game, seen) }
+    invariant every seen in slides[..at] { best_group.place <= first_group(game, seen).place }
 
     own_group = group(game, slide, is_block_needed)
-    if own_group < best_group {
+    if own_group.place < best_group.place {
       best_group = own_group
       best.clear()
     }
@@ -155,15 +169,16 @@ pub fn fault(game: Game, slide: Cell, distances: Distances) -> Fault? {
 
   best = best_slides(game)
   if best.has(slide) or game.after(slide, distances).outcome() == :won(:human) { return none }
-  if clinches(game, slide) { return none }
 
   proof best_slides_earn_alike(game, best[0])
   played = merits(game, slide)
+  if played.clinches { return none }
+
   ideal = merits(game, best[0])
   only_draws = game.is_two_all() and ideal.scores and ideal.gives_point
   if only_draws and played.blocks and not played.is_trap { return none }
 
-  had_point = ideal.scores or clinches(game, best[0])
+  had_point = ideal.scores or ideal.clinches
   if had_point and not played.scores { return :missed_point }
 
   proof best_slides_do_better(game, slide)

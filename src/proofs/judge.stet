@@ -92,21 +92,26 @@ spec fn avoids(game: Game, slide: Cell, found: Fault) -> Bool {
   }
 }
 
-spec fn first_group(game: Game, slide: Cell) -> Int {
+spec fn first_group(game: Game, slide: Cell) -> Group {
   opaque
-  if scores(game, slide) and blocks(game, slide) { return 1 }
-  if scores(game, slide) and gives_nothing(game, slide) and not skips_points(game) { return 2 }
-  if scores(game, slide) and not skips_points(game) { return 3 }
-  if clinches(game, slide) { return 4 }
-  if blocks(game, slide) and not is_trap(game, slide) { return 5 }
-  if blocks(game, slide) { return 6 }
-  if gives_nothing(game, slide) { 7 } else { 8 }
+  if scores(game, slide) and blocks(game, slide) { return :scores_and_blocks }
+  if scores(game, slide) and gives_nothing(game, slide) and not skips_points(game) {
+    return :scores_alone
+  }
+
+  if scores(game, slide) and not skips_points(game) { return :scores }
+  if clinches(game, slide) { return :clinches }
+  if blocks(game, slide) and not is_trap(game, slide) { return :blocks_without_trap }
+  if blocks(game, slide) { return :blocks }
+  if gives_nothing(game, slide) { :gives_nothing } else { :is_legal }
 }
 
 proof fn best_is_first_group(game: Game, best: Cell) {
   require game.tray.allows(best)
   require every slide: Cell {
-    if game.tray.allows(slide) { first_group(game, best) <= first_group(game, slide) }
+    if game.tray.allows(slide) {
+      first_group(game, best).place <= first_group(game, slide).place
+    }
   }
 
   claim every slide: Cell {

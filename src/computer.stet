@@ -56,6 +56,8 @@ spec fn gives_rival_nothing(turn: Turn, slide: Cell) -> Bool {
   turn.tray.allows(slide) and not turn.rival.is_in(turn.tray.after(slide))
 }
 
+// Neither the slide nor any reply makes the rival's picture. This looks only at the tray, so unlike
+// the judge's `blocks`, it counts a reply even if the slide would end the game.
 pub spec fn holds_off_rival(turn: Turn, slide: Cell) -> Bool {
   gives_rival_nothing(turn, slide) and not is_one_slide_away(turn.rival, turn.tray.after(slide))
 }

@@ -4,7 +4,7 @@ part proofs/judge
 import ./computer { is_one_slide_away }
 import ./distances { Distances }
 import ./force { can_force, forces_win, is_forced }
-import ./game { Game }
+import ./game { Game, Outcome }
 import ./grid { Cell }
 import ./tray { Tray }
 
@@ -13,7 +13,8 @@ const trap_slides = 3
 
 pub type Fault = missed_point | gave_point | missed_block | trapped
 
-// What one of the player's slides does.
+// What one of the player's slides does. One that ends the game has no reply, so it blocks unless it
+// makes the computer's picture itself. In that it differs from `computer.holds_off_rival`.
 data Merits { scores: Bool, gives_point: Bool, blocks: Bool, is_trap: Bool, clinches: Bool }
 
 // A slide is in the first of these groups that it fits, and the best slides are those in the first
@@ -147,8 +148,7 @@ pub fn best_slides(game: Game) -> List<Cell> {
   best
 }
 
-// Returns none for a best slide, for one that wins the game or clinches it, and for one that safely
-// turns down a draw.
+// Returns none for a best slide, and for one that's excused.
 pub fn fault(game: Game, slide: Cell, distances: Distances) -> Fault? {
   proved require game.tray.allows(slide) and game.outcome() is none
   claim (result is none) == is_faultless(game, slide, distances)
@@ -168,20 +168,28 @@ pub fn fault(game: Game, slide: Cell, distances: Distances) -> Fault? {
   }
 
   best = best_slides(game)
-  if best.has(slide) or game.after(slide, distances).outcome() == :won(:human) { return none }
+  if best.has(slide) { return none }
 
   proof best_slides_earn_alike(game, best[0])
+  proof best_slides_do_better(game, slide)
   played = merits(game, slide)
-  if played.clinches { return none }
-
   ideal = merits(game, best[0])
-  only_draws = game.is_two_all() and ideal.scores and ideal.gives_point
-  if only_draws and played.blocks and not played.is_trap { return none }
+  outcome = game.after(slide, distances).outcome()
+  if is_excused(game, played, ideal, outcome) { none } else { first_fault(played, ideal) }
+}
 
+// A slide needn't be among the best if it wins the game, clinches it, or safely turns down a draw.
+// `ideal` is what a best slide does, and `outcome` is the game's after the slide that was played.
+fn is_excused(game: Game, played: Merits, ideal: Merits, outcome: Outcome?) -> Bool {
+  best_only_draws = game.is_two_all() and ideal.scores and ideal.gives_point
+  plays_on_safely = played.blocks and not played.is_trap
+  outcome == :won(:human) or played.clinches or (best_only_draws and plays_on_safely)
+}
+
+// The worst way in which a slide falls short of a best one.
+fn first_fault(played: Merits, ideal: Merits) -> Fault {
   had_point = ideal.scores or ideal.clinches
   if had_point and not played.scores { return :missed_point }
-
-  proof best_slides_do_better(game, slide)
   if played.gives_point { return :gave_point }
   if played.blocks { :trapped } else { :missed_block }
 }

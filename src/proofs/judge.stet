@@ -13,6 +13,7 @@ spec fn gives_nothing(game: Game, slide: Cell) -> Bool {
   game.tray.allows(slide) and not game.computer.picture.is_in(game.tray.after(slide))
 }
 
+// This is `computer.holds_off_rival`, except that a slide that ends the game has no reply to fear.
 spec fn blocks(game: Game, slide: Cell) -> Bool {
   ends_game = game.slides_left == 1 or (scores(game, slide) and game.human.score == 2)
   gives_nothing(game, slide)

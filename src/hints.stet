@@ -13,6 +13,9 @@ import ./search { Turn }
 // A clinch wins on the computer's reply.
 const clinch_slides = 2
 
+// Where the advised slide leaves the game. At `three_all`, it has made both third pictures.
+type Aftermath = clinched | three_all | over | goes_on
+
 // Says how far away the pictures are, and leaves the slide to be found.
 pub fn nudge(game: Game, distances: Distances) -> List<Text> {
   own = distances.to(game.human.picture, game.tray).with_noun("slide", "slides")
@@ -20,31 +23,29 @@ pub fn nudge(game: Game, distances: Distances) -> List<Text> {
   ["Your picture is {own} away, and the computer's is {rival}.", "Type hint again for a slide."]
 }
 
-// Names a slide, and the shortest way to the picture.
+// Names a slide. Unless that earns the player's point, a second line says how else it could be
+// made.
 pub fn advice(game: Game, distances: Distances) -> List<Text> {
   proved require game.outcome() is none and game.to_move == :human
 
   slide = advised_slide(game, distances)
-  if judge.clinches(game, slide) {
-    return ["Try {grid.name(slide)}. The computer will take its point, and that wins you the game."]
-  }
-
   effect = computer.effect(Turn.new(game), slide)
-  if effect == :finishes_both and game.is_two_all() {
-    return ["Try {grid.name(slide)}. It makes both pictures, and draws the game."]
-  }
+  aftermath = aftermath_of(game, slide, distances)
+  opening = "Try {grid.name(slide)}. {explain(effect, aftermath)}"
+  earns_point = aftermath == :clinched or game.scorers(game.tray.after(slide)).has(:human)
+  if earns_point { return [opening] }
 
-  ends_game = game.after(slide, distances).outcome() is not none
-  var lines: List<Text> = ["Try {grid.name(slide)}. {explain(effect, ends_game)}"]
-  if distances.to(game.human.picture, game.tray) > 1 {
-    lines.push(describe_route(game, distances))
-  } else if effect == :safe and game.is_two_all() {
-    lines.push("Making your picture now would only draw.")
-  } else if effect == :safe {
-    lines.push("Making your picture now would hand the computer its winning one.")
-  }
+  passes_up_point = distances.to(game.human.picture, game.tray) == 1
+  if passes_up_point { return [opening, explain_passing_up(game.is_two_all())] }
+  [opening, describe_route(game, distances)]
+}
 
-  lines
+fn aftermath_of(game: Game, slide: Cell, distances: Distances) -> Aftermath {
+  proved require game.outcome() is none and game.tray.allows(slide)
+
+  if judge.clinches(game, slide) { return :clinched }
+  if game.is_two_all() and game.scorers(game.tray.after(slide)) == :both { return :three_all }
+  if game.after(slide, distances).outcome() is none { :goes_on } else { :over }
 }
 
 // The slide that the hard computer would make, unless another is more promising. That can happen
@@ -208,14 +209,22 @@ fn suppose(slides: [Cell]) -> Text {
   "If every slide were yours, {slides.map(grid.name).join(" ")}"
 }
 
-// A slide that helps only the computer is advised only when no slide is safe.
-table explain(effect: Effect, ends_game: Bool) -> Str {
-  :finishes_own                 | _     => "It makes your picture."
-  :finishes_own_but_opens_rival | true  => "It makes your picture."
-  :finishes_own_but_opens_rival | false => "It makes your picture, but the computer's is one slide away."
-  :finishes_both                | _     => "It makes your picture, but the computer's too."
-  :safe or :opens_rival         | true  => "It's the last slide, and makes no picture."
-  :safe                         | false => "The computer can't make its picture in reply."
-  :opens_rival                  | false => "No slide keeps the computer's picture out of its reach."
-  :finishes_rival               | _     => "Every slide makes the computer's picture."
+// A slide that helps only the computer is advised only when no slide is safe, or to clinch.
+table explain(effect: Effect, aftermath: Aftermath) -> Str {
+  _                             | :clinched         => "The computer will take its point, and that wins you the game."
+  _                             | :three_all        => "It makes both pictures, and draws the game."
+  :finishes_own                 | _                 => "It makes your picture."
+  :finishes_own_but_opens_rival | :over             => "It makes your picture."
+  :finishes_own_but_opens_rival | :goes_on          => "It makes your picture, but the computer's is one slide away."
+  :finishes_both                | :over or :goes_on => "It makes your picture, but the computer's too."
+  :safe or :opens_rival         | :over             => "It's the last slide, and makes no picture."
+  :safe                         | :goes_on          => "The computer can't make its picture in reply."
+  :opens_rival                  | :goes_on          => "No slide keeps the computer's picture out of its reach."
+  :finishes_rival               | _                 => "Every slide makes the computer's picture."
+}
+
+// A point is passed up at 2-2 for a forced win, and otherwise only for a block that has to be made.
+table explain_passing_up(is_two_all: Bool) -> Str {
+  true  => "Making your picture now would only draw."
+  false => "Making your picture now would hand the computer its winning one."
 }

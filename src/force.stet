@@ -8,7 +8,7 @@ import ./grid { Cell }
 import ./tray { Tray }
 
 // A forced win has to come within this many slides, the player's first one included.
-pub const horizon = 8
+const horizon = 8
 
 // What the next slide to make any picture has to bring about.
 pub type Goal = computer_point | win(Player)

@@ -13,6 +13,26 @@ import ./search { Turn }
 // A clinch wins on the computer's reply.
 const clinch_slides = 2
 
+// What a slide is sure to lead to, and within how many slides, itself included.
+type Prospect = win(slides: Int) | undecided | loss(slides: Int)
+
+// A win is better the sooner it comes, and a loss the later.
+table is_better(one: Prospect, other: Prospect) -> Bool {
+  :win(slides)  | :win(others)  => slides < others
+  :loss(slides) | :loss(others) => slides > others
+  :win(_)       | _             => true
+  _             | :loss(_)      => true
+  _             | _             => false
+}
+
+// How much a slide has to recommend it. `is_best` says that it's among a review's best slides.
+data Rank { prospect: Prospect, is_best: Bool }
+
+fn Rank.is_above(self, other: Rank) -> Bool {
+  is_better(@prospect, other.prospect)
+    or (@prospect == other.prospect and @is_best and not other.is_best)
+}
+
 // Where the advised slide leaves the game. At `three_all`, it has made both third pictures.
 type Aftermath = clinched | three_all | over | goes_on
 
@@ -97,7 +117,7 @@ fn advised_slide(game: Game, distances: Distances) -> Cell {
   proof promising_slide_can_stand_in(game, slide, advised, distances)
   prove every other: Cell {
     every slides: Int {
-      if wins_in(game, other, slides) { 9 - slides <= prospect(game, advised) }
+      if wins_in(game, other, slides) { is_win_within(prospect(game, advised), slides) }
     }
   } by {
     no_win_outranks(game, advised, other, slides, distances)
@@ -119,7 +139,7 @@ fn most_promising(game: Game, distances: Distances) -> List<Cell> {
 
   best = judge.best_slides(game)
   slides = game.tray.slides()
-  var promising = List<Cell>(), top_rank = (-force.horizon, false)
+  var promising = List<Cell>(), top_rank: Rank? = none
   for at, slide in slides {
     invariant every seen: Cell {
       promising.has(seen)
@@ -129,15 +149,18 @@ fn most_promising(game: Game, distances: Distances) -> List<Cell> {
     }
 
     invariant every seen in slides[..at] {
-      if is_faultless(game, seen, distances) { rank(game, seen) <= top_rank and promising.size > 0 }
+      if is_faultless(game, seen, distances) {
+        top_rank is some(top) and not rank(game, seen).is_above(top)
+      }
     }
 
-    invariant promising.size > 0 or top_rank == (-force.horizon, false)
+    invariant promising.size > 0 or top_rank is none
 
     if judge.fault(game, slide, distances) is not none { continue }
 
-    own_rank = (prospect(game, slide), best.has(slide))
-    if own_rank > top_rank {
+    own_rank = Rank { prospect: prospect(game, slide), is_best: best.has(slide) }
+    is_new_top = top_rank.map(top => own_rank.is_above(top)) else true
+    if is_new_top {
       top_rank = own_rank
       promising.clear()
     }
@@ -150,25 +173,23 @@ fn most_promising(game: Game, distances: Distances) -> List<Cell> {
   promising
 }
 
-// Above 0 for a sure win, and higher if it's quicker. Below 0 for a forced loss, and lower if it's
-// quicker.
-fn prospect(game: Game, slide: Cell) -> Int {
+fn prospect(game: Game, slide: Cell) -> Prospect {
   proved require game.tray.allows(slide)
-  claim -8 <= result <= 8
-  claim if result > 0 { wins_in(game, slide, 9 - result) }
-  claim if result < 0 { forces_win(game, slide, :computer, 9 + result) }
+  claim if result is :win(slides) { wins_in(game, slide, slides) }
+  claim if result is :loss(slides) { forces_win(game, slide, :computer, slides) }
   claim every slides: Int {
-    if wins_in(game, slide, slides) { result >= 9 - slides }
+    if wins_in(game, slide, slides) { is_win_within(result, slides) }
   }
 
   claim every slides: Int {
-    if forces_win(game, slide, :computer, slides) { result <= slides - 9 }
+    if forces_win(game, slide, :computer, slides) { result is :loss(fewest) and fewest <= slides }
   }
 
-  claim if game.human.score < 2 and game.computer.score < 2 { result == 0 }
-  claim if game.slides_left > 0 and ends_search(game, slide) { result == 8 * victory(game, slide) }
+  claim if game.human.score < 2 and game.computer.score < 2 { result == :undecided }
+  claim if game.slides_left > 0 and ends_search(game, slide) {
+    result == immediate_prospect(game, slide)
+  }
 
-  too_late = force.horizon + 1
   prove every slides: Int {
     if forces_win(game, slide, :computer, slides) {
       not judge.clinches(game, slide)
@@ -178,10 +199,10 @@ fn prospect(game: Game, slide: Cell) -> Int {
     a_loss_is_no_win(game, slide, slides)
   }
 
-  if judge.clinches(game, slide) { return too_late - clinch_slides }
-  if force.slides_to_win(game, slide, :human) is some(slides) { return too_late - slides }
-  if force.slides_to_win(game, slide, :computer) is some(slides) { return slides - too_late }
-  0
+  if judge.clinches(game, slide) { return :win(clinch_slides) }
+  if force.slides_to_win(game, slide, :human) is some(slides) { return :win(slides) }
+  if force.slides_to_win(game, slide, :computer) is some(slides) { return :loss(slides) }
+  :undecided
 }
 
 // A route knows nothing of the other picture, the score or the slides left, so this checks it

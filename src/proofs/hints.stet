@@ -6,13 +6,20 @@ spec fn wins_in(game: Game, slide: Cell, slides: Int) -> Bool {
   forces_win(game, slide, :human, slides) or (slides == 2 and judge.clinches(game, slide))
 }
 
-spec fn rank(game: Game, slide: Cell) -> (Int, Bool) {
-  (if game.tray.allows(slide) { prospect(game, slide) } else { 0 }, judge.is_best(game, slide))
+spec fn is_win_within(found: Prospect, slides: Int) -> Bool {
+  found is :win(fewest) and fewest <= slides
+}
+
+spec fn rank(game: Game, slide: Cell) -> Rank {
+  Rank {
+    prospect: if game.tray.allows(slide) { prospect(game, slide) } else { :undecided },
+    is_best: judge.is_best(game, slide),
+  }
 }
 
 spec fn is_promising(game: Game, slide: Cell, distances: Distances) -> Bool {
   is_faultless(game, slide, distances) and every other: Cell {
-    if is_faultless(game, other, distances) { rank(game, other) <= rank(game, slide) }
+    if is_faultless(game, other, distances) { not rank(game, other).is_above(rank(game, slide)) }
   }
 }
 
@@ -40,12 +47,13 @@ spec fn ends_search(game: Game, slide: Cell) -> Bool {
     and (game.slides_left == 1 or force.shows_picture(game, game.tray.after(slide)))
 }
 
-// 1 if the slide leaves the player alone with three points, -1 if it leaves the computer so, or 0.
-spec fn victory(game: Game, slide: Cell) -> Int {
-  if not game.tray.allows(slide) { return 0 }
+// A win or a loss if the slide itself leaves one player alone with three points.
+spec fn immediate_prospect(game: Game, slide: Cell) -> Prospect {
+  if not game.tray.allows(slide) { return :undecided }
 
   scorers = game.scorers(game.tray.after(slide))
-  Int(Goal.win(:human).is_met(game, scorers)) - Int(Goal.win(:computer).is_met(game, scorers))
+  if Goal.win(:human).is_met(game, scorers) { return :win(1) }
+  if Goal.win(:computer).is_met(game, scorers) { :loss(1) } else { :undecided }
 }
 
 proof fn best_slide_can_stand_in(game: Game, sound: Cell, best: Cell) {
@@ -57,7 +65,7 @@ proof fn best_slide_can_stand_in(game: Game, sound: Cell, best: Cell) {
     or (judge.is_best(game, sound)
       and ends_search(game, sound)
       and ends_search(game, best)
-      and victory(game, sound) == victory(game, best))
+      and immediate_prospect(game, sound) == immediate_prospect(game, best))
 }
 
 // A slide that a review only excuses does no better than the best ones, unless it plays on at 2-2.
@@ -68,9 +76,9 @@ proof fn excused_slide_is_no_better(game: Game, excused: Cell, best: Cell, dista
     or judge.clinches(game, excused)
     or (ends_search(game, best)
       and ends_search(game, excused)
-      and victory(game, excused) <= victory(game, best))
+      and not is_better(immediate_prospect(game, excused), immediate_prospect(game, best)))
     or (ends_search(game, best)
-      and victory(game, best) == 0
+      and immediate_prospect(game, best) == :undecided
       and game.is_two_all()
       and holds_off_rival(Turn.new(game), excused))
 }
@@ -92,7 +100,7 @@ proof fn promising_slide_can_stand_in(
   } else {
     best = judge.best_slides(game)
     excused_slide_is_no_better(game, advised, best[0], distances)
-    prove prospect(game, best[0]) < prospect(game, advised)
+    prove is_better(prospect(game, advised), prospect(game, best[0]))
   }
 }
 
@@ -104,12 +112,12 @@ proof fn no_win_outranks(
   distances: Distances,
 ) {
   require game.outcome() is none, game.to_move == :human, is_promising(game, advised, distances)
-  claim if wins_in(game, other, slides) { 9 - slides <= prospect(game, advised) }
+  claim if wins_in(game, other, slides) { is_win_within(prospect(game, advised), slides) }
 
   if forces_win(game, other, :human, slides) {
     best = judge.best_slides(game)
     judge.forced_win_is_faultless(game, other, slides, best[0], distances)
-    prove prospect(game, best[0]) <= prospect(game, advised)
+    prove not is_better(prospect(game, best[0]), prospect(game, advised))
   }
 }
 

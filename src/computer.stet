@@ -130,6 +130,10 @@ pub fn choose(game: Game, level: Level, distances: Distances, edit rng: random.R
   best_by_search(slides, game, level, distances)
 }
 
+// Picks the slide with the highest `search.value` for the player to move, looking as far ahead as
+// the level and the slides left allow. A tie goes to the earliest in `slides`, so a level that
+// doesn't search picks the first. Which game a seed plays, and which slide a hint advises, both
+// depend on that order.
 pub fn best_by_search(slides: [Cell], game: Game, level: Level, distances: Distances) -> Cell {
   proved require slides.size > 0 and every slide in slides { game.tray.allows(slide) }
   claim slides.has(result)

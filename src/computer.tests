@@ -100,6 +100,23 @@ test "a level searches as far ahead as it says, but not past the last slide" {
   expect near_the_end >= 5
 }
 
+test "the search picks the earliest of the slides that it values most" {
+  distances = Distances.new()
+  var ties = 0
+  for seed in 0..20 {
+    game = Game.new(random.new(seed), :computer, distances)
+    for slides in [game.tray.slides(), game.tray.slides().reversed()] {
+      values = slides.map(slide => search.value(Turn.new(game), slide, 2, distances))
+      expect slides.find(best_by_search(slides, game, :normal, distances))
+        == values.find_where(value => value == values.max())
+      expect best_by_search(slides, game, :easy, distances) == slides[0]
+      ties += Int(values.count(value => value == values.max()) > 1)
+    }
+  }
+
+  expect ties > 5
+}
+
 test "the easy level has no plan, so it may make any sound slide" {
   distances = Distances.new()
   var rng = random.new(7)

@@ -88,7 +88,7 @@ pub fn Picture.is_in(self, tray: Tray) -> Bool {
   placements.any(group => @is_at(tray, group))
 }
 
-pub proof fn placements_are_right() {
+proof fn placements_are_right() {
   claim every group: Group { placements.has(group) == is_placement(group) }
 }
 
@@ -112,11 +112,6 @@ pub fn Picture.cells_in(self, tray: Tray) -> List<Cell> {
   }
 
   cells
-}
-
-pub proof fn every_tray_has_the_tiles(tray: Tray, picture: Picture, pattern: Pattern) {
-  claim [picture.first, picture.corner, picture.last].count(tile => tile == pattern)
-    <= tray.cells.count(tile => tile == pattern)
 }
 
 // There are as many pictures as placements, and the gap leaves at least three placements empty. So

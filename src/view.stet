@@ -1,6 +1,6 @@
 // Draws the tray and the pictures as lines of text.
 import ./game { Game, Player, pictures_to_win }
-import ./grid { Cell, Line, side }
+import ./grid { Cell, side }
 import ./picture { Picture }
 import ./tray { Pattern, Tray }
 

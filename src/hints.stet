@@ -150,7 +150,7 @@ fn most_promising(game: Game, distances: Distances) -> List<Cell> {
 
     invariant every seen in slides[..at] {
       if is_faultless(game, seen, distances) {
-        top_rank is some(top) and not rank(game, seen).is_above(top)
+        top_rank is some(top) and ranks_as_high(top, rank(game, seen))
       }
     }
 

@@ -10,6 +10,19 @@ spec fn is_win_within(found: Prospect, slides: Int) -> Bool {
   found is :win(fewest) and fewest <= slides
 }
 
+spec fn is_no_worse(one: Prospect, other: Prospect) -> Bool {
+  match other {
+    :win(slides) => is_win_within(one, slides)
+    :undecided => one is not :loss(_)
+    :loss(slides) => not (one is :loss(fewest) and fewest < slides)
+  }
+}
+
+spec fn ranks_as_high(one: Rank, other: Rank) -> Bool {
+  is_no_worse(one.prospect, other.prospect)
+    and (one.prospect != other.prospect or one.is_best or not other.is_best)
+}
+
 spec fn rank(game: Game, slide: Cell) -> Rank {
   Rank {
     prospect: if game.tray.allows(slide) { prospect(game, slide) } else { :undecided },
@@ -19,7 +32,7 @@ spec fn rank(game: Game, slide: Cell) -> Rank {
 
 spec fn is_promising(game: Game, slide: Cell, distances: Distances) -> Bool {
   is_faultless(game, slide, distances) and every other: Cell {
-    if is_faultless(game, other, distances) { not rank(game, other).is_above(rank(game, slide)) }
+    if is_faultless(game, other, distances) { ranks_as_high(rank(game, slide), rank(game, other)) }
   }
 }
 
@@ -76,7 +89,7 @@ proof fn excused_slide_is_no_better(game: Game, excused: Cell, best: Cell, dista
     or judge.clinches(game, excused)
     or (ends_search(game, best)
       and ends_search(game, excused)
-      and not is_better(immediate_prospect(game, excused), immediate_prospect(game, best)))
+      and is_no_worse(immediate_prospect(game, best), immediate_prospect(game, excused)))
     or (ends_search(game, best)
       and immediate_prospect(game, best) == :undecided
       and game.is_two_all()
@@ -100,7 +113,7 @@ proof fn promising_slide_can_stand_in(
   } else {
     best = judge.best_slides(game)
     excused_slide_is_no_better(game, advised, best[0], distances)
-    prove is_better(prospect(game, advised), prospect(game, best[0]))
+    prove not is_no_worse(prospect(game, best[0]), prospect(game, advised))
   }
 }
 
@@ -117,7 +130,7 @@ proof fn no_win_outranks(
   if forces_win(game, other, :human, slides) {
     best = judge.best_slides(game)
     judge.forced_win_is_faultless(game, other, slides, best[0], distances)
-    prove not is_better(prospect(game, best[0]), prospect(game, advised))
+    prove is_no_worse(prospect(game, advised), prospect(game, best[0]))
   }
 }
 

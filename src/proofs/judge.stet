@@ -167,7 +167,6 @@ pub proof fn forced_win_is_faultless(
     // So the slide is no trap. Any reply that makes the computer's picture has to lose for it, so
     // the slide also blocks or clinches.
     prove not is_trap(game, slide)
-    prove slides >= 2
     prove every reply: Cell {
       if tray.allows(reply) and game.computer.picture.is_in(tray.after(reply)) {
         game.human.picture.is_in(tray.after(reply)) and game.computer.score < 2

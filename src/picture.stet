@@ -88,7 +88,7 @@ pub fn Picture.is_in(self, tray: Tray) -> Bool {
   placements.any(group => @is_at(tray, group))
 }
 
-proof fn placements_are_right() {
+pub proof fn placements_are_right() {
   claim every group: Group { placements.has(group) == is_placement(group) }
 }
 

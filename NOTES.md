@@ -55,7 +55,6 @@
 - The total of turns taken back is left out while it's 0.
 
 **Reviews and `try`**
-- A last slide that wins me the game gets no note, even if it passed up a point.
 - A slide is a trap even if it's my own forced answer that would make the computer's picture.
 - `try` says "That would be the last slide." only when the slides would run out, and not for a
   winning picture.
